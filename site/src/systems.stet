@@ -1,0 +1,31 @@
+// The nine types of system that the key tells apart. They're invented, though they follow the ways
+// in which real home batteries are wired.
+
+pub table Arrangement | label: Str                  | short_label: Str {
+  shared              | "Shares the solar inverter" | "Shared inverter"
+  own                 | "Has its own inverter"      | "Own inverter"
+  alone               | "Stands alone, no solar"    | "Stands alone"
+}
+
+pub table Backup | label: Str                 | short_label: Str {
+  no_backup      | "No backup"                | "No backup"
+  essentials     | "Backs up the essentials"  | "Essentials"
+  whole_house    | "Backs up the whole house" | "Whole house"
+}
+
+// A code's letter gives the arrangement, and its digit gives the backup.
+pub table System | code: Str | arrangement: Arrangement | backup: Backup | title: Str {
+  a1             | "A1"      | :shared                  | :no_backup     | "Hybrid Saver"
+  a2             | "A2"      | :shared                  | :essentials    | "Hybrid Reserve"
+  a3             | "A3"      | :shared                  | :whole_house   | "Hybrid Island"
+  b1             | "B1"      | :own                     | :no_backup     | "Add-on Saver"
+  b2             | "B2"      | :own                     | :essentials    | "Add-on Reserve"
+  b3             | "B3"      | :own                     | :whole_house   | "Add-on Island"
+  c1             | "C1"      | :alone                   | :no_backup     | "Solo Saver"
+  c2             | "C2"      | :alone                   | :essentials    | "Solo Reserve"
+  c3             | "C3"      | :alone                   | :whole_house   | "Solo Island"
+}
+
+test "each arrangement and backup make one type" (arrangement: Arrangement, backup: Backup) {
+  expect System.all.count(it => it.arrangement == arrangement and it.backup == backup) == 1
+}
