@@ -1,0 +1,83 @@
+// What a set of answers says about the caller's system.
+import ./questions { Answer, Question }
+import ./signs { presence }
+import ./systems { System }
+
+pub data Observation { key question: Question, answer: Answer }
+
+pub fn Observation.rules_out(self, system: System) -> Bool {
+  claim if @answer == :cant_tell { not result }
+
+  (@answer, presence(@question, system)) is (:yes, :absent) | (:no, :present)
+}
+
+pub fn fits(system: System, observations: [Observation]) -> Bool {
+  observations.all(seen => not seen.rules_out(system))
+}
+
+pub fn remaining(observations: [Observation]) -> List<System> {
+  claim every system: System { result.has(system) == fits(system, observations) }
+
+  System.all.filter(system => fits(system, observations))
+}
+
+pub type Verdict = identified(System) | several_fit | none_fits
+
+pub fn verdict(observations: [Observation]) -> Verdict {
+  // A type is named exactly when it fits the answers and no other does.
+  claim every named: System {
+    (result == :identified(named))
+      == every system: System { fits(system, observations) == (system == named) }
+  }
+
+  claim (result == :none_fits) == every system: System { not fits(system, observations) }
+
+  first = System.all.first_where(system => fits(system, observations)) else return :none_fits
+  has_rival = System.all.any(other => other != first and fits(other, observations))
+  if has_rival { :several_fit } else { :identified(first) }
+}
+
+// Whether some answer would rule out one of the remaining types, and spare another.
+pub spec fn could_narrow(question: Question, observations: [Observation]) -> Bool {
+  any answer: Answer {
+    any lost: System {
+      any kept: System {
+        fits(lost, observations)
+          and fits(kept, observations)
+          and Observation { question, answer }.rules_out(lost)
+          and not Observation { question, answer }.rules_out(kept)
+      }
+    }
+  }
+}
+
+pub fn is_useful(question: Question, observations: [Observation]) -> Bool {
+  claim result == could_narrow(question, observations)
+
+  left = remaining(observations)
+  left.any(a => left.any(b => presence(question, a) != presence(question, b)))
+}
+
+// However many times the caller can't tell, and whenever, the same types are left.
+pub proof fn cant_tell_eliminates_nothing(observations: [Observation], system: System) {
+  claim fits(system, observations)
+    == every seen in observations { seen.answer == :cant_tell or not seen.rules_out(system) }
+}
+
+// Whether a caller who has this type could give these answers without making a mistake.
+pub spec fn are_true_of(actual: System, observations: [Observation]) -> Bool {
+  every seen in observations {
+    match presence(seen.question, actual) {
+      :present => seen.answer != :no
+      :absent => seen.answer != :yes
+      :varies => true
+    }
+  }
+}
+
+// The van is never sent for the wrong type, unless the caller was wrong about what they saw.
+pub proof fn true_answers_never_mislead(observations: [Observation], actual: System) {
+  require are_true_of(actual, observations)
+  claim remaining(observations).has(actual)
+  claim verdict(observations) == :identified(actual) or verdict(observations) == :several_fit
+}
