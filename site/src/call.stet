@@ -1,0 +1,137 @@
+// One call: what has been answered so far, and what comes next.
+import ./evidence { Observation, Verdict, could_narrow, fits, is_useful, verdict }
+import ./questions { Answer, Question }
+import ./systems { System }
+
+pub type Call {
+  pub readonly observations: List<Observation> = [],
+  // The caller mentioned danger without being asked.
+  is_alarm_raised: Bool = false,
+  // The dispatcher stopped while there were still questions to ask.
+  pub readonly is_cut_short: Bool = false,
+}
+  // No question has two answers.
+  claim every later in 0..@observations.size {
+    every earlier in 0..later {
+      @observations[earlier].question != @observations[later].question
+    }
+  }
+
+pub type Step = ask(Question) | conclude(Verdict) | get_away
+
+pub fn Call.new() -> Call { Call {} }
+
+pub fn Call.has_answered(self, question: Question) -> Bool {
+  @observations.any(seen => seen.question == question)
+}
+
+pub fn Call.has_danger(self) -> Bool {
+  @is_alarm_raised
+    or @observations.any(seen => seen.question.is_safety_check() and seen.answer == :yes)
+}
+
+fn Call.is_worth_asking(self, question: Question) -> Bool {
+  not @has_answered(question) and is_useful(question, @observations)
+}
+
+fn Call.needs_garage(self) -> Bool {
+  Question.all.any(question => question.place == :garage and @is_worth_asking(question))
+}
+
+fn Call.is_due(self, question: Question) -> Bool {
+  match question {
+    :first_check => not @has_answered(question)
+    :garage_check => not @has_answered(question) and @needs_garage()
+    else => @is_worth_asking(question)
+  }
+}
+
+pub fn Call.step(self) -> Step {
+  claim (result == :get_away) == @has_danger()
+  claim if result is :conclude(found) { found == verdict(@observations) }
+
+  // Nothing is asked twice, and nothing but a safety check is asked unless it could help.
+  claim if result is :ask(asked) {
+    not @has_answered(asked) and (asked.is_safety_check() or could_narrow(asked, @observations))
+  }
+
+  // Nothing is asked at the garage while something useful is left at the meter.
+  claim if result is :ask(asked) and asked.place == :garage {
+    every other: Question {
+      other.place != :meter or @has_answered(other) or not could_narrow(other, @observations)
+    }
+  }
+
+  // A safety check comes before everything else, and another before any sign in the garage.
+  claim if result is :ask(asked) { asked == :first_check or @has_answered(:first_check) }
+  claim if result is :ask(asked) and asked.place == :garage {
+    asked == :garage_check or @has_answered(:garage_check)
+  }
+
+  // The key doesn't give up by itself while a question could still help.
+  claim if result is :conclude(_) and not @is_cut_short {
+    every other: Question {
+      @has_answered(other) or not could_narrow(other, @observations)
+    }
+  }
+
+  if @has_danger() { return :get_away }
+  if not @is_cut_short and Question.all.first_where(question => @is_due(question)) is some(next) {
+    return :ask(next)
+  }
+
+  :conclude(verdict(@observations))
+}
+
+// Answers the question that's being asked, if there is one.
+pub fn Call.answer(edit self, answer: Answer) {
+  claim match (old self).step() {
+    :ask(question) => @observations == old @observations + [Observation { question, answer }]
+    else => identical(self, old self)
+  }
+
+  claim if answer == :cant_tell {
+    every system: System {
+      fits(system, @observations) == fits(system, old @observations)
+    }
+  }
+
+  claim if answer == :yes and (old self).step() is :ask(:first_check | :garage_check) {
+    @step() == :get_away
+  }
+
+  if @step() is :ask(question) { @observations.push(Observation { question, answer }) }
+}
+
+// Changes an earlier answer. The others stay, so that the caller needn't walk round again.
+pub fn Call.correct(edit self, question: Question, answer: Answer) {
+  claim if old @has_danger() { identical(self, old self) }
+
+  if @has_danger() { return }
+  position = @observations.find_where(seen => seen.question == question) else return
+  @observations[position].answer = answer
+}
+
+pub fn Call.can_go_back(self) -> Bool {
+  not @has_danger() and (@is_cut_short or not @observations.is_empty())
+}
+
+// Resumes a call that was cut short, or else takes back the last answer.
+pub fn Call.go_back(edit self) {
+  claim if old @has_danger() { identical(self, old self) }
+
+  if not @can_go_back() { return }
+  if @is_cut_short { @is_cut_short = false } else { _ = @observations.pop() }
+}
+
+pub fn Call.cut_short(edit self) {
+  claim if old @has_danger() { identical(self, old self) }
+
+  if @step() is :ask(_) { @is_cut_short = true }
+}
+
+pub fn Call.report_danger(edit self) {
+  claim @step() == :get_away
+
+  @is_alarm_raised = true
+}

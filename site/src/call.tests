@@ -1,0 +1,77 @@
+import ./signs { presence }
+
+// Makes a call from answers such as "ny?", where "?" is "Can't tell".
+pub fn call_with(answers: Str) -> Call {
+  var call = Call()
+  for letter in answers.bytes {
+    call.answer(match letter {
+      'y' => :yes
+      'n' => :no
+      else => :cant_tell
+    })
+  }
+
+  call
+}
+
+fn asked(call: Call) -> List<Question> { call.observations.map(seen => seen.question) }
+
+test "a call that's settled at the meter never goes to the garage" {
+  call = call_with("nny")
+  expect asked(call) == [:first_check, :solar_label, :gateway]
+  expect call.step() == :conclude(:identified(:c3))
+}
+
+test "a caller who can tell nothing is asked everything, and no type is named" {
+  call = call_with("?".repeat(20))
+  expect asked(call) == Question.all
+  expect call.step() == :conclude(:several_fit)
+}
+
+test "each type is found, whatever is said of the signs that vary" {
+  actual = each(System.all)
+  where_it_varies = each(Answer.all)
+  var call = Call()
+  while call.step() is :ask(question) {
+    call.answer(match presence(question, actual) {
+      :present => :yes
+      :varies if not question.is_safety_check() => where_it_varies
+      else => :no
+    })
+  }
+
+  expect call.step() == :conclude(:identified(actual))
+}
+
+test "a correction keeps the later answers, and can reopen a question at the meter" {
+  var call = call_with("nynnnn")
+  expect call.step() == :ask(:backup_light)
+  call.correct(:battery_box, :yes)
+  expect call.step() == :ask(:second_meter)
+  call.answer(:yes)
+  expect call.step() == :ask(:backup_light)
+}
+
+test "a correction that contradicts another answer leaves no type" {
+  var call = call_with("nyyn")
+  call.correct(:solar_label, :no)
+  expect call.step() == :conclude(:none_fits)
+}
+
+test "going back resumes a call that was cut short, and then takes back an answer" {
+  var call = call_with("ny")
+  call.cut_short()
+  expect call.step() == :conclude(:several_fit)
+  call.go_back()
+  expect call.step() == :ask(:gateway)
+  call.go_back()
+  expect call.step() == :ask(:solar_label)
+}
+
+test "correcting a safety check to yes ends the call for good" {
+  var call = call_with("nny")
+  call.correct(:first_check, :yes)
+  call.correct(:first_check, :no)
+  call.go_back()
+  expect call.step() == :get_away
+}

@@ -1,0 +1,74 @@
+// What the rules add up to, from the caller's side. Nothing here runs, and all of it is proved.
+import ./call { Call }
+import ./evidence { Observation, are_true_of, could_narrow, fits, is_useful, verdict }
+import ./questions { Answer, Question }
+import ./signs { separates }
+import ./systems { System }
+
+// This is what `Call.answer` claims to do.
+spec fn is_one_answer_later(before: Call, after: Call, answer: Answer) -> Bool {
+  before.step() is :ask(question)
+    and after.observations == before.observations + [Observation { question, answer }]
+}
+
+// No answer in the garage sends the caller back out to the meter.
+pub proof fn nobody_walks_back(before: Call, after: Call, answer: Answer) {
+  require is_one_answer_later(before, after, answer)
+  claim if before.step() is :ask(asked) and asked.place == :garage and after.step() is :ask(next) {
+    next.place == :garage
+  }
+}
+
+// No answer to the question that's being asked rules out every type. Only a correction can.
+pub proof fn no_answer_is_a_dead_end(before: Call, after: Call, answer: Answer) {
+  require is_one_answer_later(before, after, answer)
+  claim verdict(before.observations) == :none_fits or verdict(after.observations) != :none_fits
+
+  if before.step() is :ask(question) {
+    some_type_survives(before.observations, Observation { question, answer })
+  }
+}
+
+proof fn some_type_survives(observations: [Observation], next: Observation) {
+  require next.question.is_safety_check() or could_narrow(next.question, observations)
+  claim if any system: System { fits(system, observations) } {
+    any system: System { fits(system, observations) and not next.rules_out(system) }
+  }
+}
+
+spec fn has_clear_view(observations: [Observation]) -> Bool {
+  every seen in observations { seen.question.place != :garage or seen.answer != :cant_tell }
+}
+
+// A caller who makes no mistake, and can see what's in the garage, gets their own type named.
+pub proof fn a_clear_view_settles_it(call: Call, actual: System) {
+  require are_true_of(actual, call.observations) and has_clear_view(call.observations)
+  claim if call.step() is :conclude(found) and not call.is_cut_short {
+    found == :identified(actual)
+  }
+
+  if call.step() is :conclude(_) and not call.is_cut_short {
+    prove fits(actual, call.observations)
+    prove every rival: System { rival == actual or not fits(rival, call.observations) } by {
+      rival_is_ruled_out(call.observations, actual, rival)
+    }
+  }
+}
+
+// Some sign in the garage separates the two types, and it has to be asked about while both fit.
+proof fn rival_is_ruled_out(observations: [Observation], actual: System, rival: System) {
+  require fits(actual, observations) and has_clear_view(observations)
+  require every question: Question {
+    observations.any(seen => seen.question == question) or not could_narrow(question, observations)
+  }
+
+  claim rival == actual or not fits(rival, observations)
+
+  if rival == actual { return }
+  sign = Question.all.first_where(it => it.place == :garage and separates(it, actual, rival))
+  prove sign is not none
+  if sign is some(question) and fits(rival, observations) {
+    prove is_useful(question, observations)
+    prove observations.any(seen => seen.question == question)
+  }
+}
