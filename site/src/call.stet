@@ -1,6 +1,6 @@
 // One call: what has been answered so far, and what comes next.
 import ./evidence { Observation, Verdict, could_narrow, fits, is_useful, verdict }
-import ./questions { Answer, Question }
+import ./questions { Answer, Directions, Question }
 import ./systems { System }
 
 pub type Call {
@@ -20,6 +20,8 @@ pub type Call {
 pub type Step = ask(Question) | conclude(Verdict) | get_away
 
 pub fn Call.new() -> Call { Call {} }
+
+pub fn Call.is_blank(self) -> Bool { self == Call {} }
 
 pub fn Call.has_answered(self, question: Question) -> Bool {
   @observations.any(seen => seen.question == question)
@@ -81,6 +83,22 @@ pub fn Call.step(self) -> Step {
   }
 
   :conclude(verdict(@observations))
+}
+
+// What to say before the question that's being asked. The caller is wherever they last answered.
+pub fn Call.directions(self) -> Directions? {
+  :ask(next) = @step() else return none
+  last = @observations.last() else return :welcome
+  is_garage_in_doubt =
+    @observations.has(Observation { question: :garage_check, answer: :cant_tell })
+  match (last.question.place, next.place) {
+    (:start, :meter) => :to_meter
+    (:garage, :meter) => :back_to_meter
+    (:meter, :garage) => :to_garage
+    (_, :garage) if is_garage_in_doubt => :stay_out
+    _ if last.question == :garage_check => :step_in
+    else => none
+  }
 }
 
 // Answers the question that's being asked, if there is one.

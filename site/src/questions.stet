@@ -2,10 +2,20 @@
 // asked to walk, look and listen, and questions.tests holds every sentence here to that.
 
 // The places come in the order in which the caller gets to them.
-pub table Place | label: Str         | directions: Str {
-  start         | "Before they move" | "I'll ask you to look at a few things. You'll only need your eyes, and it's fine to say you can't tell."
-  meter         | "At the meter"     | "Please walk out to your electric meter, and tell me when you're there."
-  garage        | "At the garage"    | "That's all at the meter. Please walk to the garage, and stop at the entrance."
+pub table Place | label: Str {
+  start         | "Before they move"
+  meter         | "At the meter"
+  garage        | "At the garage"
+}
+
+// What's said before a question, when the caller has to move or take care.
+pub table Directions | words: Str {
+  welcome            | "You'll only need your eyes, and it's fine to say that you can't tell."
+  to_meter           | "Please walk out to your electric meter, and tell me when you're there."
+  back_to_meter      | "That changes things. Could you go back to the meter for a moment?"
+  to_garage          | "That's all at the meter. Please walk to the garage, and stop at the entrance."
+  step_in            | "You can go in now. Stand a few steps back from the equipment."
+  stay_out           | "To be safe, stay out of the garage. Just tell me what you can see from there."
 }
 
 pub table Answer | label: Str {

@@ -12,8 +12,9 @@ test "no question, hint or direction has a hands-on word" {
   for question in Question.all {
     expect is_hands_off(wording(question))
     expect is_hands_off(hint(question))
-    expect is_hands_off(question.place.directions)
   }
+
+  for directions in Directions.all { expect is_hands_off(directions.words) }
 }
 
 test "words that would put a hand on the equipment are caught" {

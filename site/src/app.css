@@ -1,0 +1,22 @@
+.page { max-width: 1280px; margin: 0 auto; padding: 0 24px 24px }
+
+/* The bar stays in view, so that the alarm is always one click away. */
+.top-bar {
+  position: sticky;
+  top: 0;
+  z-index: 5;
+  display: flex;
+  align-items: center;
+  gap: 10px;
+  padding: 12px 0;
+  background: var(--desk);
+}
+hgroup { margin-right: auto }
+hgroup h1 { margin: 0; font-size: 1.15rem; line-height: 1.2 }
+hgroup p { margin: 0; font-size: .85rem }
+
+.alarm { background: var(--alarm); border-color: var(--alarm); color: #fff; font-weight: 600 }
+.alarm:hover { background: #991b1b }
+
+main { display: grid; grid-template-columns: minmax(0, 1fr) 400px; gap: 20px; align-items: start }
+.stage { display: grid; grid-template-columns: minmax(0, 1fr); gap: 12px }

@@ -1,0 +1,14 @@
+// The call that the dispatcher is on. Other files can read it, and change it only through here.
+import ./call { Call }
+import ./questions { Answer }
+
+pub var current = Call()
+pub live step = @current.step()
+
+pub fn answer(given: Answer) { @current.answer(given) }
+
+pub fn go_back() { @current.go_back() }
+
+pub fn report_danger() { @current.report_danger() }
+
+pub fn clear() { @current = Call() }

@@ -1,0 +1,34 @@
+.question { overflow: hidden }
+
+q { font-family: var(--font-spoken) }
+
+.directions {
+  display: flex;
+  align-items: baseline;
+  gap: 14px;
+  margin: 0;
+  padding: 10px 28px;
+  background: var(--wash);
+  font-size: 1.1rem;
+  line-height: 1.3;
+}
+.directions b { flex: none; color: var(--primary-text) }
+
+.script { padding: 18px 28px 14px }
+.safety .script .eyebrow { color: light-dark(var(--alarm), #fca5a5) }
+h2 { margin: 6px 0 0; font: 600 1.9rem/1.18 var(--font-spoken); letter-spacing: -.01em; text-wrap: pretty }
+
+figure { display: grid; grid-template-columns: minmax(0, 1fr) 200px; gap: 22px; margin: 0; padding: 0 28px }
+figcaption { display: flex; flex-direction: column; gap: 6px; margin: 0; color: inherit }
+.hint { font-size: 1.1rem; line-height: 1.35 }
+figcaption small { display: flex; gap: 8px; margin-top: auto; line-height: 1.35 }
+small { color: var(--muted-foreground); font-size: .8rem }
+
+.answers { display: grid; grid-template-columns: repeat(3, 1fr); gap: 12px; padding: 18px 28px 0 }
+.answers button { height: 54px; border-radius: 10px; font-size: 1.15rem; font-weight: 600 }
+.answer-yes, .answer-no { background: var(--primary); border-color: transparent; color: var(--primary-foreground) }
+.answer-cant_tell { border: 2px solid var(--primary); color: var(--primary-text) }
+.safety .answer-yes { background: var(--alarm); color: #fff }
+.answers button:hover { filter: brightness(.93) }
+
+footer { display: flex; align-items: center; justify-content: space-between; gap: 8px; padding: 10px 20px }

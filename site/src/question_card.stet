@@ -1,0 +1,57 @@
+// The one question that the dispatcher reads aloud, with a button for each answer.
+import icons { Icon }
+import ./desk
+import ./questions { Answer, Question, hint, wording }
+
+pub view QuestionCard(question: Question) {
+  <section class="panel question" class.safety={question.is_safety_check()} aria-label="Question">
+    <div aria-live="polite">
+      if desk.current.directions() is some(directions) {
+        <p class="directions"><b class="eyebrow">"Say first"</b><q>{directions.words}</q></p>
+      }
+      <div class="script">
+        <p class="eyebrow">
+          if question.is_safety_check() { "Safety check" } else { {question.place.label} }
+          " · Read aloud"
+        </p>
+        <h2>{wording(question)}</h2>
+      </div>
+    </div>
+    <figure>
+      <figcaption>
+        <b class="eyebrow">"If they're unsure"</b>
+        <q class="hint">{hint(question)}</q>
+        <small>
+          <Icon name={icons.eye}/>"Eyes only. Covers stay shut, and switches stay as they are."
+        </small>
+      </figcaption>
+    </figure>
+    <div class="answers">
+      for answer in Answer.all {
+        // The second click of a double click would answer a question that nobody has read.
+        <button
+          class="answer-{answer.name}"
+          on.click={if event.click_count != 2 { desk.answer(answer) }}
+        >
+          {answer.label}
+        </button>
+      }
+    </div>
+    <footer>
+      <button
+        class="ghost small"
+        disabled={not desk.current.can_go_back()}
+        on.click={desk.go_back()}
+      >
+        <Icon name={icons.arrow_left}/>"Back"
+      </button>
+      <small>
+        if question.is_safety_check() {
+          "A yes ends the questions."
+        } else {
+          "“Can't tell” never rules anything out."
+        }
+      </small>
+    </footer>
+  </section>
+}
