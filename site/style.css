@@ -13,7 +13,7 @@
   --alarm: #b91c1c;
 }
 
-body { background: var(--desk) }
+html, body { background: var(--desk) }
 
 /* These take the focus so that a screen reader follows the call, but they aren't controls. */
 [tabindex="-1"]:focus { outline: none }

@@ -1,6 +1,7 @@
 // The one question that the dispatcher reads aloud, with a button for each answer.
 import icons { Icon }
 import ./desk
+import ./drawings/drawing { Drawing }
 import ./questions { Answer, Question, hint, wording }
 
 pub view QuestionCard(question: Question) {
@@ -18,6 +19,7 @@ pub view QuestionCard(question: Question) {
       </div>
     </div>
     <figure>
+      <Drawing question={question}/>
       <figcaption>
         <b class="eyebrow">"If they're unsure"</b>
         <q class="hint">{hint(question)}</q>
