@@ -19,4 +19,5 @@ hgroup p { margin: 0; font-size: .85rem }
 .alarm:hover { background: #991b1b }
 
 main { display: grid; grid-template-columns: minmax(0, 1fr) 400px; gap: 20px; align-items: start }
-.stage { display: grid; grid-template-columns: minmax(0, 1fr); gap: 12px }
+main.alone { grid-template-columns: minmax(0, 820px); justify-content: center }
+.stage, aside { display: grid; grid-template-columns: minmax(0, 1fr); gap: 12px }

@@ -3,7 +3,9 @@ import icons { Icon }
 import widgets/dialog
 import ./desk
 import ./emergency { Emergency }
+import ./possibilities { Possibilities }
 import ./question_card { QuestionCard }
+import ./route { Route }
 
 // A call is never thrown away without asking.
 claim before desk.clear() { dialog.confirm returned true }
@@ -20,16 +22,21 @@ action start_new_call() {
 view Page() {
   <div class="page">
     <TopBar/>
-    <main>
-      <div class="stage">
-        match desk.step {
-          :ask(question) => <QuestionCard question={question}/>
-          :conclude(:identified(system)) => <h2>{system.title}</h2>
-          :conclude(_) => <h2>"Not identified"</h2>
-          :get_away => <Emergency/>
-        }
-      </div>
-    </main>
+    if desk.step == :get_away {
+      <main class="alone"><Emergency/></main>
+    } else {
+      <main>
+        <div class="stage">
+          <Route/>
+          match desk.step {
+            :ask(question) => <QuestionCard question={question}/>
+            :conclude(:identified(system)) => <h2>{system.title}</h2>
+            else => <h2>"Not identified"</h2>
+          }
+        </div>
+        <aside><Possibilities/></aside>
+      </main>
+    }
     <dialog.ConfirmDialog/>
   </div>
 }

@@ -58,3 +58,11 @@ test "a new call starts only once it's confirmed" {
   tab.click("Clear and start")
   expect question_on(tab).starts_with("Have you noticed") and tab.is_disabled("New call")
 }
+
+test "each answer says what it would do" {
+  tab = open_call("")
+  expect tab.texts(css(".answers small"))
+    == ["ends the questions", "carry on", "carry on with care"]
+  give(tab, "ny")
+  expect tab.texts(css(".answers small")) == ["leaves 2", "leaves 4", "keeps all 6"]
+}

@@ -1,9 +1,11 @@
 // The call that the dispatcher is on. Other files can read it, and change it only through here.
 import ./call { Call }
+import ./evidence { remaining }
 import ./questions { Answer }
 
 pub var current = Call()
 pub live step = @current.step()
+pub live possible = remaining(@current.observations)
 
 pub fn answer(given: Answer) { @current.answer(given) }
 

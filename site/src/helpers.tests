@@ -9,7 +9,7 @@ pub fn give(tab: BrowserTab, answers: Str) {
       else => "Can't tell"
     }
 
-    tab.click(css(".answers button", text: label))
+    tab.click(css(".answers b", text: label))
   }
 }
 
@@ -20,3 +20,5 @@ pub fn open_call(answers: Str) -> BrowserTab {
 }
 
 pub fn question_on(tab: BrowserTab) -> Text { tab.texts(css(".question h2")).join("|") }
+
+pub fn possible_on(tab: BrowserTab) -> Text { tab.texts(css(".tile:not(.out)")).join(" ") }

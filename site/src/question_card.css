@@ -2,32 +2,35 @@
 
 q { font-family: var(--font-spoken) }
 
-.directions {
+/* This strip and the question keep their heights, so that the buttons stay under the pointer. */
+.directions, .staying {
   display: flex;
-  align-items: baseline;
+  align-items: center;
+  min-height: 44px;
   gap: 14px;
   margin: 0;
   padding: 10px 28px;
-  background: var(--wash);
-  font-size: 1.1rem;
   line-height: 1.3;
 }
-.directions b { flex: none; color: var(--primary-text) }
+.staying { border-bottom: 1px solid var(--border); color: var(--muted-foreground); font-size: .9rem }
+.directions { background: var(--caution); font-size: 1.1rem }
+.directions b { flex: none; color: inherit }
 
 .script { padding: 18px 28px 14px }
 .safety .script .eyebrow { color: light-dark(var(--alarm), #fca5a5) }
-h2 { margin: 6px 0 0; font: 600 1.9rem/1.18 var(--font-spoken); letter-spacing: -.01em; text-wrap: pretty }
+h2 { min-height: 2lh; margin: 6px 0 0; font: 600 1.9rem/1.18 var(--font-spoken); letter-spacing: -.01em; text-wrap: pretty }
 
-figure { display: grid; grid-template-columns: minmax(0, 1fr) 200px; gap: 22px; margin: 0; padding: 0 28px }
+figure { display: grid; grid-template-columns: minmax(0, 5fr) minmax(0, 3fr); gap: 22px; margin: 0; padding: 0 28px }
 figcaption { display: flex; flex-direction: column; gap: 6px; margin: 0; color: inherit }
 .hint { font-size: 1.1rem; line-height: 1.35 }
 figcaption small { display: flex; gap: 8px; margin-top: auto; line-height: 1.35 }
 small { color: var(--muted-foreground); font-size: .8rem }
 
 .answers { display: grid; grid-template-columns: repeat(3, 1fr); gap: 12px; padding: 18px 28px 0 }
-.answers button { height: 54px; border-radius: 10px; font-size: 1.15rem; font-weight: 600 }
+.answers button { flex-direction: column; gap: 0; height: 60px; border-radius: 10px; font-size: 1.15rem; line-height: 1.25 }
+.answers small { color: inherit; font-weight: 400 }
 .answer-yes, .answer-no { background: var(--primary); border-color: transparent; color: var(--primary-foreground) }
-.answer-cant_tell { border: 2px solid var(--primary); color: var(--primary-text) }
+.answer-cant_tell { border: 2px solid var(--primary); background: var(--surface); color: var(--primary-text) }
 .safety .answer-yes { background: var(--alarm); color: #fff }
 .answers button:hover { filter: brightness(.93) }
 

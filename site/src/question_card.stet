@@ -2,6 +2,7 @@
 import icons { Icon }
 import ./desk
 import ./drawings/drawing { Drawing }
+import ./evidence { Observation }
 import ./questions { Answer, Question, hint, wording }
 
 pub view QuestionCard(question: Question) {
@@ -9,6 +10,8 @@ pub view QuestionCard(question: Question) {
     <div aria-live="polite">
       if desk.current.directions() is some(directions) {
         <p class="directions"><b class="eyebrow">"Say first"</b><q>{directions.words}</q></p>
+      } else {
+        <p class="staying">"The caller can stay where they are."</p>
       }
       <div class="script">
         <p class="eyebrow">
@@ -29,15 +32,7 @@ pub view QuestionCard(question: Question) {
       </figcaption>
     </figure>
     <div class="answers">
-      for answer in Answer.all {
-        // The second click of a double click would answer a question that nobody has read.
-        <button
-          class="answer-{answer.name}"
-          on.click={if event.click_count != 2 { desk.answer(answer) }}
-        >
-          {answer.label}
-        </button>
-      }
+      for answer in Answer.all { <AnswerButton choice={Observation { question, answer }}/> }
     </div>
     <footer>
       <button
@@ -47,13 +42,30 @@ pub view QuestionCard(question: Question) {
       >
         <Icon name={icons.arrow_left}/>"Back"
       </button>
-      <small>
-        if question.is_safety_check() {
-          "A yes ends the questions."
-        } else {
-          "“Can't tell” never rules anything out."
-        }
-      </small>
     </footer>
   </section>
+}
+
+view AnswerButton(choice: Observation) {
+  // The second click of a double click would answer a question that nobody has read.
+  <button
+    class="answer-{choice.answer.name}"
+    on.click={if event.click_count != 2 { desk.answer(choice.answer) }}
+  >
+    <b>{choice.answer.label}</b>
+    <small>{effect_of(choice)}</small>
+  </button>
+}
+
+fn effect_of(choice: Observation) -> Text {
+  if choice.question.is_safety_check() {
+    return match choice.answer {
+      :yes => "ends the questions"
+      :no => "carry on"
+      :cant_tell => "carry on with care"
+    }
+  }
+
+  left = desk.possible.count(system => not choice.rules_out(system))
+  if left == desk.possible.size { "keeps all {left}" } else { "leaves {left}" }
 }

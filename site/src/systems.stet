@@ -26,6 +26,8 @@ pub table System | code: Str | arrangement: Arrangement | backup: Backup | title
   c3             | "C3"      | :alone                   | :whole_house   | "Solo Island"
 }
 
+pub fn System.has_solar(self) -> Bool { @arrangement != :alone }
+
 test "each arrangement and backup make one type" (arrangement: Arrangement, backup: Backup) {
   expect System.all.count(it => it.arrangement == arrangement and it.backup == backup) == 1
 }

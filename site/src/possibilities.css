@@ -1,0 +1,28 @@
+.possibilities { padding: 12px 16px 16px }
+
+header { display: flex; align-items: baseline; justify-content: space-between }
+header p { margin: 0; color: var(--muted-foreground) }
+header b { color: var(--foreground); font-size: 1.5rem }
+
+.grid { display: grid; grid-template-columns: 58px repeat(3, minmax(0, 1fr)); gap: 6px; align-items: center }
+.heading { font-size: .8rem; font-weight: 600; line-height: 1.2 }
+.heading.column { text-align: center }
+.heading.out { color: var(--muted-foreground); font-weight: 400; text-decoration: line-through }
+
+.tile {
+  display: grid;
+  justify-content: center;
+  justify-items: center;
+  gap: 0;
+  padding: 7px 0 2px;
+  border: 1.5px solid color-mix(in srgb, var(--primary-text) 35%, transparent);
+  border-radius: 9px;
+  background: var(--wash);
+  font-size: .8rem;
+  transition: background-color .3s, border-color .3s;
+}
+.picture { display: flex; transition: opacity .3s, filter .3s }
+.tile.out { border: 1.5px dashed var(--border); background: transparent; color: var(--muted-foreground) }
+.tile.out b { font-weight: 400; text-decoration: line-through }
+.tile.out .picture { opacity: .25; filter: grayscale(1) }
+.tile.named { border-color: var(--primary-text); box-shadow: 0 0 0 1.5px var(--primary-text) }
