@@ -21,3 +21,4 @@ hgroup p { margin: 0; font-size: .85rem }
 main { display: grid; grid-template-columns: minmax(0, 1fr) 400px; gap: 20px; align-items: start }
 main.alone { grid-template-columns: minmax(0, 820px); justify-content: center }
 .stage, aside { display: grid; grid-template-columns: minmax(0, 1fr); gap: 12px }
+aside { position: sticky; top: 66px; grid-template-rows: auto minmax(0, 1fr); max-height: calc(100dvh - 90px) }

@@ -1,6 +1,7 @@
 // A question key that helps a dispatcher work out how a caller's home battery is arranged.
 import icons { Icon }
 import widgets/dialog
+import ./answer_log { AnswerLog }
 import ./desk
 import ./emergency { Emergency }
 import ./possibilities { Possibilities }
@@ -34,7 +35,7 @@ view Page() {
             else => <h2>"Not identified"</h2>
           }
         </div>
-        <aside><Possibilities/></aside>
+        <aside><Possibilities/><AnswerLog/></aside>
       </main>
     }
     <dialog.ConfirmDialog/>

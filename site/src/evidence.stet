@@ -37,6 +37,25 @@ pub fn verdict(observations: [Observation]) -> Verdict {
   if has_rival { :several_fit } else { :identified(first) }
 }
 
+// A few answers that no type fits, for the dispatcher to ask again. It's empty if some type fits.
+pub fn contradiction(observations: [Observation]) -> List<Observation> {
+  claim every seen in result { observations.has(seen) }
+  claim if verdict(observations) == :none_fits {
+    verdict(result) == :none_fits
+  } else {
+    result.is_empty()
+  }
+
+  if verdict(observations) != :none_fits { return [] }
+  var clashing: List<Observation> = observations
+  for spare in observations {
+    others = clashing.filter(seen => seen != spare)
+    if verdict(others) == :none_fits { clashing = others }
+  }
+
+  clashing
+}
+
 // Whether some answer would rule out one of the remaining types, and spare another.
 pub spec fn could_narrow(question: Question, observations: [Observation]) -> Bool {
   any answer: Answer {

@@ -44,3 +44,10 @@ test "a question is useless once the remaining types agree on it" {
   expect not is_useful(:roof_panels, saw([(:solar_label, :yes)]))
   expect not is_useful(:roof_panels, saw([(:solar_label, :no)]))
 }
+
+test "a contradiction has no answer to spare" (observations: List<Observation>) {
+  clashing = contradiction(observations)
+  for needed in clashing {
+    expect verdict(clashing.filter(seen => seen != needed)) != :none_fits
+  }
+}
