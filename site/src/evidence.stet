@@ -11,6 +11,8 @@ pub fn Observation.rules_out(self, system: System) -> Bool {
   (@answer, presence(@question, system)) is (:yes, :absent) | (:no, :present)
 }
 
+pub fn Observation.summary(self) -> Text { "{@question.subject} ({@answer.label.lower_ascii()})" }
+
 pub fn fits(system: System, observations: [Observation]) -> Bool {
   observations.all(seen => not seen.rules_out(system))
 }

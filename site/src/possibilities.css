@@ -1,4 +1,4 @@
-.possibilities { padding: 12px 16px 16px }
+.possibilities { padding: 12px 16px }
 
 header { display: flex; align-items: baseline; justify-content: space-between }
 header p { margin: 0; color: var(--muted-foreground) }
@@ -26,3 +26,6 @@ header b { color: var(--foreground); font-size: 1.5rem }
 .tile.out b { font-weight: 400; text-decoration: line-through }
 .tile.out .picture { opacity: .25; filter: grayscale(1) }
 .tile.named { border-color: var(--primary-text); box-shadow: 0 0 0 1.5px var(--primary-text) }
+.tile:hover { border-color: var(--primary-text) }
+
+.legend { margin: 10px 0 0; color: var(--muted-foreground); font-size: .8rem }

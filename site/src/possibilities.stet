@@ -1,6 +1,7 @@
 // All nine types in a grid, with those that have been ruled out struck through.
 import ./desk
 import ./drawings/house { House }
+import ./system_details { SystemDetails }
 import ./systems { Arrangement, Backup, System }
 
 pub view Possibilities() {
@@ -23,18 +24,25 @@ pub view Possibilities() {
         for system in System.all if system.arrangement == arrangement { <Tile system={system}/> }
       }
     </div>
+    <p class="legend">"Lit windows stay on in an outage. Pick a type to see its signs."</p>
   </section>
 }
 
 view Tile(system: System) {
+  var shows_details = false
   live is_possible = desk.possible.has(system)
 
-  <div
-    class="tile"
+  <button
+    class="plain tile"
     class.out={not @is_possible}
     class.named={desk.step == :conclude(:identified(system))}
+    aria-label="{system.code}. {system.arrangement.label}. {system.backup.label}. {if @is_possible { "Possible" } else { "Ruled out" }}."
+    on.click={@shows_details = true}
   >
     <span class="picture"><House system={system}/></span>
     <b>{system.code}</b>
-  </div>
+  </button>
+  if @shows_details {
+    <SystemDetails system={system} on.close={@shows_details = false}/>
+  }
 }
