@@ -1,18 +1,5 @@
+import ./helpers { call_with }
 import ./signs { presence }
-
-// Makes a call from answers such as "ny?", where "?" is "Can't tell".
-pub fn call_with(answers: Str) -> Call {
-  var call = Call()
-  for letter in answers.bytes {
-    call.answer(match letter {
-      'y' => :yes
-      'n' => :no
-      else => :cant_tell
-    })
-  }
-
-  call
-}
 
 fn asked(call: Call) -> List<Question> { call.observations.map(seen => seen.question) }
 

@@ -1,16 +1,22 @@
 import test_tabs { BrowserTab, css, open_tab }
+import ./call { Call }
+import ./questions { Answer }
 
-// Clicks through answers such as "ny?", where "?" is "Can't tell".
+// The tests write a call's answers as letters, such as "ny?", where "?" is "Can't tell".
+table answer_for(letter: u8) -> Answer {
+  'y'  => :yes
+  'n'  => :no
+  else => :cant_tell
+}
+
+pub fn call_with(answers: Str) -> Call {
+  var call = Call()
+  for letter in answers.bytes { call.answer(answer_for(letter)) }
+  call
+}
+
 pub fn give(tab: BrowserTab, answers: Str) {
-  for letter in answers.bytes {
-    label = match letter {
-      'y' => "Yes"
-      'n' => "No"
-      else => "Can't tell"
-    }
-
-    tab.click(css(".answers b", text: label))
-  }
+  for letter in answers.bytes { tab.click(css(".answers b", text: answer_for(letter).label)) }
 }
 
 pub fn open_call(answers: Str) -> BrowserTab {

@@ -1,0 +1,100 @@
+// What the inspection slip finds, apart from how it's laid out.
+import ./call { Call }
+import ./evidence { Observation, fits, remaining, verdict }
+import ./systems { Arrangement, Backup, System }
+
+pub table Outcome    | stamp: Str {
+  identified(System) | "Identified"
+  unsettled          | "Not settled"
+  conflicting        | "Recheck"
+  emergency          | "Emergency"
+}
+
+// An observation, and the types that it was the first to rule out.
+pub data Line { seen: Observation, ruled_out: List<System> }
+
+pub type Slip {
+  pub readonly outcome: Outcome,
+  pub readonly possible: List<System>,
+  pub readonly lines: List<Line>,
+  pub readonly is_cut_short: Bool,
+}
+
+pub fn Slip.of(call: Call) -> Slip {
+  claim (result.outcome == :emergency) == call.has_danger()
+  claim every system: System {
+    result.possible.has(system) == fits(system, call.observations)
+  }
+
+  // Outside an emergency, the slip names a type exactly when that alone fits the answers.
+  claim call.has_danger() or every named: System {
+    (result.outcome == :identified(named))
+      == every system: System { fits(system, call.observations) == (system == named) }
+  }
+
+  outcome: Outcome = match verdict(call.observations) {
+    _ if call.has_danger() => :emergency
+    :identified(system) => :identified(system)
+    :several_fit => :unsettled
+    :none_fits => :conflicting
+  }
+
+  Slip {
+    outcome,
+    possible: remaining(call.observations),
+    lines: lines_for(call.observations),
+    is_cut_short: call.is_cut_short,
+  }
+}
+
+fn lines_for(observations: [Observation]) -> List<Line> {
+  claim result.map(line => line.seen) == observations
+
+  // A line lists only types that it really rules out, and every type that's gone is on some line.
+  claim every line in result {
+    every system in line.ruled_out { line.seen.rules_out(system) }
+  }
+
+  claim every system: System {
+    fits(system, observations) or any line in result { line.ruled_out.has(system) }
+  }
+
+  var lines = List<Line>()
+  for at, seen in observations {
+    ruled_out =
+      System.all.filter(system => fits(system, observations[..at]) and seen.rules_out(system))
+    lines.push(Line { seen, ruled_out })
+  }
+
+  lines
+}
+
+pub table Mark | label: Str {
+  established  | "established"
+  possible     | "possible"
+  excluded     | "ruled out"
+}
+
+// One tick box on the form. A box can be established even when no single type is.
+pub data Finding { label: Text, mark: Mark }
+
+fn mark_for(possible: [System], applies_to: pure fn(System) -> Bool) -> Mark {
+  if not possible.any(applies_to) { return :excluded }
+  if possible.all(applies_to) { :established } else { :possible }
+}
+
+pub fn Slip.arrangements(self) -> List<Finding> {
+  Arrangement.all.map(option => Finding {
+    label: option.label,
+    mark: mark_for(@possible, it => it.arrangement == option),
+  })
+}
+
+pub fn Slip.backups(self) -> List<Finding> {
+  Backup.all.map(option => Finding {
+    label: option.label,
+    mark: mark_for(@possible, it => it.backup == option),
+  })
+}
+
+pub fn Slip.has_findings(self) -> Bool { @outcome is :identified(_) | :unsettled }

@@ -1,0 +1,87 @@
+// The slip's sentences, which its paper form and its plain text share.
+import ./questions { Question }
+import ./signs { separates }
+import ./slip { Line, Slip }
+import ./systems { Arrangement, System, how_it_works, in_an_outage }
+
+fn codes(systems: [System]) -> Text { systems.map(system => system.code).join(", ") }
+
+pub fn headline(slip: Slip) -> Text {
+  match slip.outcome {
+    :identified(system) => "Type {system.code}: {system.title}"
+    :unsettled => "{slip.possible.size} types still fit"
+    :conflicting => "No type fits these answers"
+    :emergency => "Smoke, hissing or swelling reported"
+  }
+}
+
+pub fn explanation(slip: Slip) -> Text {
+  match slip.outcome {
+    :identified(system) => "{how_it_works(system.arrangement)} {in_an_outage(system.backup)}"
+    :unsettled if slip.is_cut_short =>
+      "The call ended early, and it could be any of {codes(slip.possible)}."
+    :unsettled => "The caller couldn't see enough, and it could be any of {codes(slip.possible)}."
+    :conflicting => "Either an answer is mistaken, or this system isn't one of the nine in the key."
+    :emergency => "The questions were stopped, with advice to get away and call emergency services."
+  }
+}
+
+pub fn effect(line: Line) -> Text {
+  if line.seen.question.is_safety_check() {
+    return match line.seen.answer {
+      :yes => "Danger reported"
+      :no => "None reported"
+      :cant_tell => "Not confirmed safe"
+    }
+  }
+
+  if not line.ruled_out.is_empty() { return "Rules out {codes(line.ruled_out)}" }
+  if line.seen.answer == :cant_tell { "Rules out nothing" } else { "Rules out nothing more" }
+}
+
+pub fn notes_for_van(slip: Slip) -> List<Text> {
+  if slip.outcome == :emergency {
+    return ["Don't attend until emergency services have cleared the site."]
+  }
+
+  var notes = List<Text>()
+  if not is_safety_confirmed(slip) {
+    notes.push(
+      "The caller didn't rule out smoke, hissing or swelling. Check from a distance first."
+    )
+  }
+
+  // When no type fits, nothing is known about backup either.
+  if slip.possible.is_empty() or slip.possible.any(system => system.backup != :no_backup) {
+    notes.push("Circuits may stay live with the grid supply off.")
+  }
+
+  for arrangement in Arrangement.all {
+    if slip.possible.any(system => system.arrangement == arrangement) {
+      notes.push(kit_for(arrangement))
+    }
+  }
+
+  if slip.outcome == :unsettled {
+    notes.push("To settle it on site, look for: {deciding_signs(slip.possible)}.")
+  }
+
+  if slip.outcome == :conflicting { notes.push("Survey the whole system before any work.") }
+  notes
+}
+
+fn is_safety_confirmed(slip: Slip) -> Bool {
+  checks = slip.lines.filter(line => line.seen.question.is_safety_check())
+  not checks.is_empty() and checks.all(line => line.seen.answer == :no)
+}
+
+table kit_for(arrangement: Arrangement) -> Str {
+  :shared => "Bring the hybrid inverter kit and the DC string tester."
+  :own    => "Bring the AC coupling kit, and locks for two inverters."
+  :alone  => "Bring the grid charger kit."
+}
+
+fn deciding_signs(possible: [System]) -> Text {
+  signs = Question.all.filter(sign => possible.any(a => possible.any(b => separates(sign, a, b))))
+  signs.map(sign => sign.subject).join("; ")
+}

@@ -1,0 +1,27 @@
+import ./helpers { call_with }
+
+const stays_live = "Circuits may stay live with the grid supply off."
+
+fn notes_after(answers: Str) -> List<Text> { notes_for_van(Slip.of(call_with(answers))) }
+
+test "the van is warned of live circuits unless backup has been ruled out" {
+  expect notes_after("nnnnnn") == ["Bring the grid charger kit."]
+  expect notes_after("nyyn")
+    == [stays_live, "Bring the hybrid inverter kit and the DC string tester."]
+  expect notes_after("nyyyy")
+    == [stays_live, "Bring the AC coupling kit, and locks for two inverters."]
+  expect notes_after("nnn?n??").has(stays_live)
+
+  var call = call_with("nyyn")
+  call.correct(:solar_label, :no)
+  expect notes_for_van(Slip.of(call)) == [stays_live, "Survey the whole system before any work."]
+}
+
+test "the van is told when a safety check was missed or uncertain" {
+  expect notes_after(each("", "?ny", "nnnn?n"))[0].starts_with("The caller didn't rule out smoke")
+}
+
+test "an unsettled slip lists the signs that would settle it either way" {
+  expect notes_after("nnn?n??").last()
+    == "To settle it on site, look for: BACKUP light on the battery; Small ESSENTIAL LOADS panel."
+}
