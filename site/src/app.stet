@@ -6,6 +6,7 @@ import ./desk
 import ./emergency { Emergency }
 import ./possibilities { Possibilities }
 import ./question_card { QuestionCard }
+import ./result { Result }
 import ./route { Route }
 
 // A call is never thrown away without asking.
@@ -24,16 +25,12 @@ view Page() {
   <div class="page">
     <TopBar/>
     if desk.step == :get_away {
-      <main class="alone"><Emergency/></main>
+      <main class="alone"><div class="stage"><Emergency/><Result/></div></main>
     } else {
       <main>
         <div class="stage">
           <Route/>
-          match desk.step {
-            :ask(question) => <QuestionCard question={question}/>
-            :conclude(:identified(system)) => <h2>{system.title}</h2>
-            else => <h2>"Not identified"</h2>
-          }
+          if desk.step is :ask(question) { <QuestionCard question={question}/> } else { <Result/> }
         </div>
         <aside><Possibilities/><AnswerLog/></aside>
       </main>
@@ -54,6 +51,6 @@ view TopBar() {
         <Icon name={icons.triangle_alert}/>"Smoke, hissing or swelling"
       </button>
     }
-    <button disabled={desk.current.is_blank()} on.click={start_new_call()}>"New call"</button>
+    <button disabled={desk.is_clear} on.click={start_new_call()}>"New call"</button>
   </header>
 }

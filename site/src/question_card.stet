@@ -42,6 +42,7 @@ pub view QuestionCard(question: Question) {
       >
         <Icon name={icons.arrow_left}/>"Back"
       </button>
+      <button class="ghost small" on.click={desk.cut_short()}>"End the call here"</button>
     </footer>
   </section>
 }

@@ -3,7 +3,7 @@
 
 // The places come in the order in which the caller gets to them.
 pub table Place | label: Str {
-  start         | "Before they move"
+  start         | "At the start"
   meter         | "At the meter"
   garage        | "At the garage"
 }

@@ -4,6 +4,8 @@ import ./signs { separates }
 import ./slip { Line, Slip }
 import ./systems { Arrangement, System, how_it_works, in_an_outage }
 
+pub const small_print = "Based only on what the caller described. Confirm on site before any work."
+
 fn codes(systems: [System]) -> Text { systems.map(system => system.code).join(", ") }
 
 pub fn headline(slip: Slip) -> Text {
@@ -30,7 +32,7 @@ pub fn effect(line: Line) -> Text {
   if line.seen.question.is_safety_check() {
     return match line.seen.answer {
       :yes => "Danger reported"
-      :no => "None reported"
+      :no => "None when asked"
       :cant_tell => "Not confirmed safe"
     }
   }

@@ -1,0 +1,91 @@
+import test_tabs { BrowserTab, css, wait }
+import ./helpers { give, open_call, question_on }
+
+with test_tabs
+
+fn column(tab: BrowserTab, number: Int) -> List<Text> {
+  tab.texts(css(".observations td:nth-child({number})"))
+}
+
+test "the slip names the type, with the observations that support it" {
+  tab = open_call("nyn?y?nny")
+  expect tab.texts(css(".headline, .stamp")) == ["Type B2: Add-on Reserve", "Identified"]
+  expect tab.texts(css(".is-established .option"))
+    == ["Has its own inverter", "Backs up the essentials"]
+  expect tab.attribute(css(".wiring"), "aria-label")
+    == "Wiring: Has its own inverter. Backs up the essentials."
+  expect column(tab, 1)[1..3] == ["Red SOLAR label", "Cabinet marked GATEWAY"]
+  expect column(tab, 2)[5..7] == ["At the meter", "At the garage"]
+  expect column(tab, 3) == ["No", "Yes", "No", "Can't tell", "Yes", "Can't tell", "No", "No", "Yes"]
+  expect column(tab, 4) == [
+    "None when asked",
+    "Rules out C1, C2, C3",
+    "Rules out A3, B3",
+    "Rules out nothing",
+    "Rules out nothing more",
+    "Rules out nothing",
+    "None when asked",
+    "Rules out A1, A2",
+    "Rules out B1",
+  ]
+  expect tab.texts(css(".notes li")) == [
+    "Circuits may stay live with the grid supply off.",
+    "Bring the AC coupling kit, and locks for two inverters.",
+  ]
+}
+
+test "when several types fit, the slip ticks only what they share" {
+  tab = open_call("nnn?n??")
+  expect tab.texts(css(".headline, .stamp")) == ["2 types still fit", "Not settled"]
+  expect tab.is_visible("The caller couldn't see enough, and it could be any of C1, C2.")
+  expect tab.texts(css(".is-established .option")) == ["Stands alone, no solar"]
+  expect tab.texts(css(".is-possible .option")) == ["No backup", "Backs up the essentials"]
+  expect tab.count(css(".wiring")) == 0
+}
+
+test "the longest call has all its observations on the slip" {
+  expect column(open_call("?".repeat(14)), 3) == List.filled(14, "Can't tell")
+}
+
+test "answers that clash get a slip with nothing ticked" {
+  tab = open_call("nyyn")
+  tab.click("Red SOLAR label: No")
+  expect tab.texts(css(".headline, .stamp")) == ["No type fits these answers", "Recheck"]
+  expect tab.count(css(".option")) == 0
+}
+
+test "an emergency's slip keeps the observations, and names no type" {
+  tab = open_call("nny")
+  tab.click(css(".alarm"))
+  expect tab.texts(css(".headline, .stamp")) == ["Smoke, hissing or swelling reported", "Emergency"]
+  expect column(tab, 3) == ["No", "No", "Yes"]
+  expect tab.count(css(".option")) == 0 and not tab.is_visible("Back to the questions")
+}
+
+test "a call can end early, and be taken up where it stopped" {
+  tab = open_call("nyy")
+  tab.click("End the call here")
+  expect tab.is_visible("The call ended early, and it could be any of A3, B3.")
+  tab.click("Back to the questions")
+  expect question_on(tab).contains("marked BATTERY")
+}
+
+test "the slip is dated from the first answer" {
+  tab = open_call("")
+  wait(2h)
+  give(tab, "n")
+  wait(10m)
+  give(tab, "ny")
+  expect tab.has_text(css(".serial"), "Mar 1, 2027, 11:00")
+}
+
+test "one caller's name doesn't end up on the next one's slip" {
+  tab = open_call("")
+  tab.click("End the call here")
+  tab.type("Caller", "Ann Okafor")
+  tab.click("Back to the questions")
+  tab.click("New call")
+  tab.click("Clear and start")
+  give(tab, "nny")
+  expect tab.value("Caller") == ""
+}
