@@ -32,3 +32,9 @@ html, body { background: var(--desk) }
   letter-spacing: .08em;
   text-transform: uppercase;
 }
+
+/* A printout has the slip and nothing else. */
+@media print {
+  :root { --desk: #fff; --font-size: 13px }
+  .screen-only { display: none !important }
+}

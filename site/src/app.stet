@@ -1,6 +1,7 @@
 // A question key that helps a dispatcher work out how a caller's home battery is arranged.
 import icons { Icon }
 import widgets/dialog
+import widgets/toasts
 import ./answer_log { AnswerLog }
 import ./desk
 import ./emergency { Emergency }
@@ -32,15 +33,16 @@ view Page() {
           <Route/>
           if desk.step is :ask(question) { <QuestionCard question={question}/> } else { <Result/> }
         </div>
-        <aside><Possibilities/><AnswerLog/></aside>
+        <aside class="screen-only"><Possibilities/><AnswerLog/></aside>
       </main>
     }
     <dialog.ConfirmDialog/>
+    <toasts.ToastList/>
   </div>
 }
 
 view TopBar() {
-  <header class="top-bar">
+  <header class="top-bar screen-only">
     <img src="/icon.svg" alt="" width="34" height="34"/>
     <hgroup>
       <h1>"Battery Key"</h1>

@@ -14,7 +14,7 @@ const advice: List<(Str, Str)> = [
 ]
 
 pub view Emergency() {
-  <section class="emergency" role="alert">
+  <section class="emergency screen-only" role="alert">
     <header>
       <Icon name={icons.triangle_alert}/>
       <h2>"Stop the questions. Read this aloud now."</h2>

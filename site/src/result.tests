@@ -89,3 +89,34 @@ test "one caller's name doesn't end up on the next one's slip" {
   give(tab, "nny")
   expect tab.value("Caller") == ""
 }
+
+test "the slip can be copied as text" {
+  tab = open_call("nnn")
+  tab.click("End the call here")
+  tab.type("Caller", " Ann Okafor ")
+  tab.click("Copy as text")
+  expect tab.is_visible("The slip is copied.")
+  expect tab.copied() == """
+    HOME BATTERY INSPECTION SLIP
+    No. 0389-1600, Mar 1, 2027, 9:00 AM
+    Caller: Ann Okafor
+
+    FINDING: Not settled
+    2 types still fit
+    The call ended early, and it could be any of C1, C2.
+    Arrangement: Stands alone, no solar
+    Backup: not settled (No backup / Backs up the essentials)
+
+    OBSERVATIONS
+    - At the start: Smoke, hissing or swelling (no). None when asked.
+    - At the meter: Red SOLAR label (no). Rules out A1, A2, A3, B1, B2, B3.
+    - At the meter: Cabinet marked GATEWAY (no). Rules out C3.
+
+    FOR THE VAN
+    - Circuits may stay live with the grid supply off.
+    - Bring the grid charger kit.
+    - To settle it on site, look for: BACKUP light on the battery; Small ESSENTIAL LOADS panel.
+
+    Based only on what the caller described. Confirm on site before any work.
+    """
+}

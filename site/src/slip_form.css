@@ -53,3 +53,7 @@ h3::before { content: counter(part) " · " }
 
 .notes { padding-left: 22px }
 .notes li { margin: 2px 0 }
+
+@media print {
+  .slip { gap: 10px; padding: 0 8px; background: none; box-shadow: none; print-color-adjust: exact }
+}

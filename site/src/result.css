@@ -1,0 +1,2 @@
+.tools { --gap: 8px }
+.copy { background: var(--surface); border-color: var(--border) }

@@ -1,0 +1,34 @@
+// The slip as plain text, to paste into a job ticket or a message.
+import ./paperwork { Blank, Paperwork }
+import ./slip { Finding, Slip }
+import ./slip_wording { effect, explanation, headline, notes_for_van, small_print }
+
+pub fn slip_text(slip: Slip, papers: Paperwork, date: Str) -> Text {
+  var text = "HOME BATTERY INSPECTION SLIP\nNo. {papers.number()}, {date}\n"
+  for blank in Blank.all {
+    entry = papers.entry(blank)
+    if not entry.is_blank() { text += "{blank.label}: {entry.trim()}\n" }
+  }
+
+  text += "\nFINDING: {slip.outcome.stamp}\n{headline(slip)}\n{explanation(slip)}\n"
+  if slip.has_findings() {
+    text += "Arrangement: {open_options(slip.arrangements())}\n"
+    text += "Backup: {open_options(slip.backups())}\n"
+  }
+
+  text += "\nOBSERVATIONS\n"
+  if slip.lines.is_empty() { text += "No questions were answered.\n" }
+  for line in slip.lines {
+    text += "- {line.seen.question.place.label}: {line.seen.summary()}. {effect(line)}.\n"
+  }
+
+  text += "\nFOR THE VAN\n"
+  for note in notes_for_van(slip) { text += "- {note}\n" }
+
+  text + "\n{small_print}"
+}
+
+fn open_options(findings: [Finding]) -> Text {
+  labels = findings.filter(it => it.mark != :excluded).map(it => it.label)
+  if labels is [only] { only } else { "not settled ({labels.join(" / ")})" }
+}
