@@ -23,6 +23,8 @@ main.alone { grid-template-columns: minmax(0, 820px); justify-content: center }
 .stage, aside { display: grid; grid-template-columns: minmax(0, 1fr); gap: 12px }
 aside { position: sticky; top: 66px; grid-template-rows: auto minmax(0, 1fr); max-height: calc(100dvh - 90px) }
 
+.alert { margin-bottom: 12px }
+
 @media print {
   .page { padding: 0 }
   main { display: block }

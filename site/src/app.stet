@@ -25,6 +25,11 @@ action start_new_call() {
 view Page() {
   <div class="page">
     <TopBar/>
+    if desk.has_save_failed {
+      <p class="alert warning screen-only" role="status">
+        "This browser couldn't save the call, so don't reload the page."
+      </p>
+    }
     if desk.step == :get_away {
       <main class="alone"><div class="stage"><Emergency/><Result/></div></main>
     } else {

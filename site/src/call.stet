@@ -1,4 +1,5 @@
 // One call: what has been answered so far, and what comes next.
+import json { Json }
 import ./evidence { Observation, Verdict, could_narrow, fits, is_useful, verdict }
 import ./questions { Answer, Directions, Question }
 import ./systems { System }
@@ -16,6 +17,8 @@ pub type Call {
       @observations[earlier].question != @observations[later].question
     }
   }
+
+pub Call is Json
 
 pub type Step = ask(Question) | conclude(Verdict) | get_away
 

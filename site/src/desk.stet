@@ -1,20 +1,35 @@
 // The call that the dispatcher is on. Other files can read it, and change it only through here.
+import json { Json }
+import storage
 import ./call { Call }
 import ./evidence { remaining }
 import ./paperwork { Blank, Paperwork }
 import ./questions { Answer, Question }
 
-pub var current = Call()
-pub var papers = Paperwork { began_at: Clock.now() }
+data Ticket { call: Call, papers: Paperwork }
+Ticket is Json
 
+fn Ticket.blank() -> Ticket {
+  Ticket { call: Call(), papers: Paperwork { began_at: Moment.from_ms(0) } }
+}
+
+// The call outlasts a reload, but a caller's name and address go when the tab is closed.
+live ticket = storage.slot("call", Ticket.blank(), area: :tab, shows_notice: false)
+
+pub live current = @ticket.value.call
+pub live papers = @ticket.value.papers
+pub live has_save_failed = @ticket.has_failed
 pub live step = @current.step()
 pub live possible = remaining(@current.observations)
 pub live is_clear = @current.is_blank() and @papers.is_blank()
 
 // A call is timed from its first answer, since the page may have been open all morning.
 fn change_call(change: pure fn(edit Call)) {
-  if @current.is_blank() { @papers.began_at = Clock.now() }
-  change(edit @current)
+  now = Clock.now()
+  @ticket.change(saved => {
+    if saved.call.is_blank() { saved.papers.began_at = now }
+    change(edit saved.call)
+  })
 }
 
 pub fn answer(given: Answer) { change_call(call => call.answer(given)) }
@@ -29,9 +44,8 @@ pub fn cut_short() { change_call(call => call.cut_short()) }
 
 pub fn report_danger() { change_call(call => call.report_danger()) }
 
-pub fn fill_in(blank: Blank, text: Str) { @papers.entries[blank] = text }
-
-pub fn clear() {
-  @current = Call()
-  @papers.entries.clear()
+pub fn fill_in(blank: Blank, text: Str) {
+  @ticket.change(saved => saved.papers.entries[blank] = text)
 }
+
+pub fn clear() { @ticket.set(Ticket.blank()) }

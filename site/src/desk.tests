@@ -1,0 +1,50 @@
+import test_tabs { css }
+import ./helpers { give, open_call, possible_on, question_on }
+
+with test_tabs
+
+test "a reload keeps the answers and what's written on the slip" {
+  tab = open_call("nn")
+  tab.reload()
+  expect possible_on(tab) == "C1 C2 C3"
+  give(tab, "y")
+  tab.type("Address", "14 Larch Close")
+  tab.reload()
+  expect tab.is_visible("Type C3: Solo Island") and tab.value("Address") == "14 Larch Close"
+}
+
+test "a reload doesn't bring the questions back after an alarm" {
+  tab = open_call("nn")
+  tab.click(css(".alarm"))
+  tab.reload()
+  expect tab.is_visible("Get away from the battery now.") and question_on(tab) == ""
+}
+
+test "two tabs hold two calls" {
+  first = open_call("n")
+  second = open_call("ny")
+  give(first, "n")
+  second.reload()
+  expect possible_on(first) == "C1 C2 C3"
+  expect possible_on(second) == "A1 A2 A3 B1 B2 B3"
+}
+
+test "the questions and the alarm work when nothing can be saved" {
+  tab = open_call("n")
+  tab.set_storage_full(true)
+  give(tab, "yn")
+  expect possible_on(tab) == "A1 A2 B1 B2"
+  expect tab.is_visible("This browser couldn't save the call, so don't reload the page.")
+  tab.click(css(".alarm"))
+  tab.set_storage_full(false)
+  tab.type("Caller", "Ann")
+  expect tab.is_visible("Get away from the battery now.")
+}
+
+test "a saved call that can't be read is replaced by a new one" {
+  tab = open_call("ny")
+  saved = tab.stored(:tab, "call") else panic("nothing was saved")
+  tab.store(:tab, "call", each("[", saved.replace("first_check", "solar_label")))
+  tab.reload()
+  expect question_on(tab).starts_with("Have you noticed") and tab.count(css(".log li")) == 0
+}
