@@ -5,6 +5,7 @@ import widgets/toasts
 import ./answer_log { AnswerLog }
 import ./desk
 import ./emergency { Emergency }
+import ./keys { KeyHint }
 import ./possibilities { Possibilities }
 import ./question_card { QuestionCard }
 import ./result { Result }
@@ -23,7 +24,7 @@ action start_new_call() {
 }
 
 view Page() {
-  <div class="page">
+  <div class="page" on.keydown={keys.press(event)}>
     <TopBar/>
     if desk.has_save_failed {
       <p class="alert warning screen-only" role="status">
@@ -56,6 +57,7 @@ view TopBar() {
     if desk.step != :get_away {
       <button class="alarm" on.click={desk.report_danger()}>
         <Icon name={icons.triangle_alert}/>"Smoke, hissing or swelling"
+        <KeyHint keys={keys.alarm_key}/>
       </button>
     }
     <button disabled={desk.is_clear} on.click={start_new_call()}>"New call"</button>

@@ -27,7 +27,8 @@ figcaption small { display: flex; gap: 8px; margin-top: auto; line-height: 1.35 
 small { color: var(--muted-foreground); font-size: .8rem }
 
 .answers { display: grid; grid-template-columns: repeat(3, 1fr); gap: 12px; padding: 18px 28px 0 }
-.answers button { flex-direction: column; gap: 0; height: 60px; border-radius: 10px; font-size: 1.15rem; line-height: 1.25 }
+.answers button { position: relative; flex-direction: column; gap: 0; height: 60px; border-radius: 10px; font-size: 1.15rem; line-height: 1.25 }
+.corner { position: absolute; top: 7px; right: 8px; display: flex }
 .answers small { color: inherit; font-weight: 400 }
 .answer-yes, .answer-no { background: var(--primary); border-color: transparent; color: var(--primary-foreground) }
 .answer-cant_tell { border: 2px solid var(--primary); background: var(--surface); color: var(--primary-text) }

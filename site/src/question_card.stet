@@ -3,6 +3,7 @@ import icons { Icon }
 import ./desk
 import ./drawings/drawing { Drawing }
 import ./evidence { Observation }
+import ./keys { KeyHint }
 import ./questions { Answer, Question, hint, wording }
 
 pub view QuestionCard(question: Question) {
@@ -40,7 +41,7 @@ pub view QuestionCard(question: Question) {
         disabled={not desk.current.can_go_back()}
         on.click={desk.go_back()}
       >
-        <Icon name={icons.arrow_left}/>"Back"
+        <Icon name={icons.arrow_left}/>"Back"<KeyHint keys={keys.back_key}/>
       </button>
       <button class="ghost small" on.click={desk.cut_short()}>"End the call here"</button>
     </footer>
@@ -55,6 +56,7 @@ view AnswerButton(choice: Observation) {
   >
     <b>{choice.answer.label}</b>
     <small>{effect_of(choice)}</small>
+    <span class="corner"><KeyHint keys={keys.key_for(choice.answer)}/></span>
   </button>
 }
 

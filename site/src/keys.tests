@@ -1,0 +1,41 @@
+import test_tabs { css }
+import ./helpers { open_call, question_on }
+
+with test_tabs
+
+test "a whole call can be taken from the keyboard" {
+  tab = open_call("")
+  for pressed in ["n", "c", "y", "y", "backspace", "n"] { tab.press(pressed) }
+  expect tab.texts(css(".log [aria-pressed=true]")) == ["No", "Can't tell", "Yes", "No"]
+  expect tab.is_visible("Type A3: Hybrid Island")
+}
+
+test "no key brings the questions back after the alarm's" {
+  tab = open_call("nn")
+  for pressed in ["!", "backspace", "n"] { tab.press(pressed) }
+  expect tab.is_visible("Get away from the battery now.") and question_on(tab) == ""
+}
+
+test "a held key answers once" {
+  tab = open_call("")
+  tab.key_down("n")
+  for _ in 0..3 { tab.key_repeat("n") }
+  expect tab.count(css(".log li")) == 1
+}
+
+test "typing on the slip sets off no shortcut" {
+  tab = open_call("nny")
+  tab.type("Caller", "nancy!")
+  tab.press_in("Caller", "backspace")
+  expect tab.is_visible("Type C3: Solo Island")
+}
+
+test "keys don't answer a question that's behind a dialog" {
+  tab = open_call("n")
+  tab.click(css(".tile", text: "A1"))
+  tab.press("y")
+  tab.press("escape")
+  expect tab.count(css(".log li")) == 1
+  tab.press("y")
+  expect tab.count(css(".log li")) == 2
+}
