@@ -1,4 +1,4 @@
-.page { max-width: 1280px; margin: 0 auto; padding: 0 24px 24px }
+.page { --gutter: 24px; max-width: 1280px; margin: 0 auto; padding: 0 var(--gutter) 24px }
 
 /* The bar stays in view, so that the alarm is always one click away. */
 .top-bar {
@@ -8,7 +8,8 @@
   display: flex;
   align-items: center;
   gap: 10px;
-  padding: 12px 0;
+  margin-inline: calc(-1 * var(--gutter));
+  padding: 12px var(--gutter);
   background: var(--desk);
 }
 hgroup { margin-right: auto }
@@ -24,6 +25,28 @@ main.alone { grid-template-columns: minmax(0, 820px); justify-content: center }
 aside { position: sticky; top: 66px; grid-template-rows: auto minmax(0, 1fr); max-height: calc(100dvh - 90px) }
 
 .alert { margin-bottom: 12px }
+
+@media screen and (max-width: 1100px) {
+  main { grid-template-columns: minmax(0, 1fr) 350px }
+}
+
+@media screen and (max-width: 900px) {
+  .page { --gutter: 12px; padding-bottom: 0 }
+  main { display: flex; flex-direction: column; align-items: stretch; gap: 12px }
+  aside { display: contents }
+}
+
+@media screen and (max-width: 760px) {
+  hgroup p { display: none }
+}
+
+@media screen and (max-width: 540px) {
+  .top-bar { gap: 6px; padding-block: 8px }
+  .top-bar button { padding-inline: 9px; font-size: .85rem }
+  .top-bar img { width: 26px; margin-right: auto }
+  hgroup { position: absolute; clip-path: inset(50%) }
+  .stage { gap: 8px }
+}
 
 @media print {
   .page { padding: 0 }

@@ -23,8 +23,15 @@ action start_new_call() {
   }
 }
 
+// Whatever has to be read aloud next is at the top, however far down the page had been scrolled.
+task show_each_step {
+  restart on desk.step
+
+  Window.scroll_to("top")
+}
+
 view Page() {
-  <div class="page" on.keydown={keys.press(event)}>
+  <div id="top" class="page" on.keydown={keys.press(event)}>
     <TopBar/>
     if desk.has_save_failed {
       <p class="alert warning screen-only" role="status">

@@ -20,7 +20,7 @@ pub view ObservationTable(lines: List<Line>) {
   // The rows can't be sorted, since each one's effect depends on those above it.
   live columns = [
     data_table.column("subject", "Looked for", sortable: false, cell_class: "wrap"),
-    data_table.column("place", "Where", sortable: false),
+    data_table.column("place", "Where", sortable: false, cell_class: "wide-only"),
     data_table.column("answer", "Seen", sortable: false, cell_class: "card-top"),
     data_table.column("effect", "Effect", sortable: false, cell_class: "wrap"),
   ]

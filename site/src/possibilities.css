@@ -29,3 +29,18 @@ header b { color: var(--foreground); font-size: 1.5rem }
 .tile:hover { border-color: var(--primary-text) }
 
 .legend { margin: 10px 0 0; color: var(--muted-foreground); font-size: .8rem }
+
+/* Without room at the side, the grid drops its pictures and sticks to the foot of the window. */
+@media (max-width: 900px) {
+  .possibilities { position: sticky; bottom: 0; z-index: 4; order: 1; margin: 0 -12px; padding: 6px 12px 8px; border-radius: 14px 14px 0 0; box-shadow: 0 -4px 14px #0002 }
+  header b { font-size: 1rem }
+  .grid { grid-template-columns: auto repeat(3, minmax(0, 1fr)); gap: 3px 5px }
+  .heading { font-size: .75rem }
+  .tile { min-height: 24px; padding: 0; align-content: center; border-radius: 6px }
+  .picture, .legend { display: none }
+}
+
+/* A window this short has no room to spare. */
+@media (max-height: 500px) {
+  .possibilities { position: static }
+}

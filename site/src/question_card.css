@@ -36,3 +36,18 @@ small { color: var(--muted-foreground); font-size: .8rem }
 .answers button:hover { filter: brightness(.93) }
 
 footer { display: flex; align-items: center; justify-content: space-between; gap: 8px; padding: 10px 20px }
+
+@media (max-width: 640px) {
+  .directions, .staying { min-height: 54px; padding: 6px 14px; gap: 10px }
+  .directions { font-size: 1rem }
+  .script { padding: 10px 14px 8px }
+  h2 { min-height: 3lh; margin-top: 2px; font-size: 1.35rem }
+  figure { grid-template-columns: minmax(0, 1fr); gap: 6px; padding: 0 14px }
+  figure > :global(svg) { max-width: 240px; margin-inline: auto }
+  figcaption b, figcaption small { display: none }
+  .hint { min-height: 2lh; font-size: .95rem; line-height: 1.25 }
+  .answers { gap: 6px; padding: 8px 14px 0 }
+  .answers button { height: 54px; min-width: 0; padding: 0; font-size: 1.05rem }
+  .answers small { font-size: .72rem }
+  footer { padding: 2px 6px }
+}

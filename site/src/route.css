@@ -9,3 +9,8 @@ li.is-done::after { border-top: 2px solid var(--primary-text) }
 .is-done .marker { border-color: var(--primary-text); color: var(--primary-text) }
 .is-here { color: var(--foreground); font-weight: 700 }
 .is-here .marker { border-color: var(--primary); background: var(--primary); color: var(--primary-foreground) }
+
+@media (max-width: 540px) {
+  .route, li { gap: 5px; font-size: .82rem }
+  .marker { width: 26px; height: 26px }
+}

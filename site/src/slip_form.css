@@ -54,6 +54,15 @@ h3::before { content: counter(part) " · " }
 .notes { padding-left: 22px }
 .notes li { margin: 2px 0 }
 
+@media screen and (max-width: 640px) {
+  .pair, .findings { grid-template-columns: minmax(0, 1fr) }
+  .diagram { grid-area: auto }
+  .conclusion { flex-direction: column-reverse; align-items: start }
+  .headline { font-size: 1.5rem }
+  .stamp { margin-top: 8px; font-size: 1.1rem; rotate: -3deg }
+}
+
 @media print {
   .slip { gap: 10px; padding: 0 8px; background: none; box-shadow: none; print-color-adjust: exact }
+  .slip :global(.observations :is(td, th)) { padding-block: 1px; font-size: .8rem }
 }

@@ -1,0 +1,40 @@
+import test_tabs { BrowserTab, css }
+import ./helpers { give, open_call }
+
+with test_tabs
+
+fn is_in_window(tab: BrowserTab, selector: Str, height: Int) -> Bool {
+  box = tab.bounding_box(css(selector))
+  box.y >= 0.0 and box.y + box.height <= F64(height)
+}
+
+test "the question, its answers, the possibilities and the alarm are in view together" {
+  set_time_limit(120s)
+  (width, height) = each((390, 760), (1280, 720))
+  tab = open_call("")
+  tab.resize(width, height)
+  for _ in 0..14 {
+    for part in [".question h2", ".answers", ".possibilities", ".alarm"] {
+      expect is_in_window(tab, part, height)
+    }
+
+    give(tab, "?")
+    expect not tab.overflows_horizontally(css("html"))
+  }
+}
+
+test "the advice comes into view when the alarm is raised from the foot of the slip" {
+  tab = open_call("nyn?y?nny")
+  tab.resize(390, 760)
+  tab.click("Taken by")
+  expect not is_in_window(tab, ".route", 760)
+  tab.click(css(".alarm"))
+  expect is_in_window(tab, ".emergency ol", 760)
+}
+
+test "a printout has the slip and none of the controls" {
+  tab = open_call("nny")
+  expect tab.is_visible(css("button"))
+  tab.set_printing(true)
+  expect tab.is_visible("Type C3: Solo Island") and not tab.is_visible(css("button"))
+}
