@@ -1,7 +1,9 @@
-.log { min-height: 0; padding: 14px 16px 10px; overflow-y: auto }
+.log { display: flex; flex-direction: column; min-height: 0; padding: 14px 16px 10px }
 p { margin: 8px 0 4px; font-size: .9rem }
 
-ul { margin: 6px -8px 0; padding: 0; list-style: none }
+/* A reversed column stays scrolled to its end, where the latest answer is. */
+.scroller { display: flex; flex-direction: column-reverse; margin: 6px -8px 0; overflow-y: auto }
+ul { margin: 0; padding: 0; list-style: none }
 li { display: flex; align-items: center; justify-content: space-between; gap: 8px; margin: 0; padding: 4px 8px; border-radius: 8px }
 .subject { font-size: .85rem; line-height: 1.2 }
 .clashing { background: var(--caution) }

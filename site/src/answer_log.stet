@@ -13,12 +13,15 @@ pub view AnswerLog() {
         "Read the question to the caller, and pick their answer. Each one is listed here, where you can change it if they think again."
       </p>
     }
+    <div class="scroller">
+      <ul>
+        for seen in desk.current.observations { <Entry seen={seen} clashes={@clashing.has(seen)}/> }
+      </ul>
+    </div>
+    // This comes last, so that it doesn't push another row under a pointer that's still clicking.
     if not @clashing.is_empty() {
       <p role="alert">"The marked answers can't all be right. Ask those again."</p>
     }
-    <ul>
-      for seen in desk.current.observations { <Entry seen={seen} clashes={@clashing.has(seen)}/> }
-    </ul>
   </section>
 }
 

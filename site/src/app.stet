@@ -64,7 +64,7 @@ view TopBar() {
     if desk.step != :get_away {
       <button class="alarm" on.click={desk.report_danger()}>
         <Icon name={icons.triangle_alert}/>"Smoke, hissing or swelling"
-        <KeyHint keys={keys.alarm_key}/>
+        <KeyHint shortcut={:alarm}/>
       </button>
     }
     <button disabled={desk.is_clear} on.click={start_new_call()}>"New call"</button>

@@ -66,3 +66,8 @@ test "each answer says what it would do" {
   give(tab, "ny")
   expect tab.texts(css(".answers small")) == ["leaves 2", "leaves 4", "keeps all 6"]
 }
+
+test "the page survives being used at random" {
+  set_time_limit(120s)
+  open_call(each("n", "nynnnn", "nny")).run_random_steps(60)
+}

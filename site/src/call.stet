@@ -12,6 +12,7 @@ pub type Call {
   pub readonly is_cut_short: Bool = false,
 }
   // No question has two answers.
+  // allow(slow-guard): there are only fourteen questions, so a longer list repeats one early on.
   claim every later in 0..@observations.size {
     every earlier in 0..later {
       @observations[earlier].question != @observations[later].question
@@ -131,6 +132,9 @@ pub fn Call.correct(edit self, question: Question, answer: Answer) {
   if @has_danger() { return }
   position = @observations.find_where(seen => seen.question == question) else return
   @observations[position].answer = answer
+
+  // The correction may have settled a call that was cut short, which leaves nothing to resume.
+  if not Question.all.any(other => @is_due(other)) { @is_cut_short = false }
 }
 
 pub fn Call.can_go_back(self) -> Bool {

@@ -23,6 +23,14 @@ test "a held key answers once" {
   expect tab.count(css(".log li")) == 1
 }
 
+test "Enter, held on an answer's button, answers once" {
+  tab = open_call("")
+  tab.focus(css(".answer-no"))
+  tab.key_down("enter")
+  for _ in 0..3 { tab.key_repeat("enter") }
+  expect tab.count(css(".log li")) == 1
+}
+
 test "typing on the slip sets off no shortcut" {
   tab = open_call("nny")
   tab.type("Caller", "nancy!")

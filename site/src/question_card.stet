@@ -12,7 +12,7 @@ pub view QuestionCard(question: Question) {
       if desk.current.directions() is some(directions) {
         <p class="directions"><b class="eyebrow">"Say first"</b><q>{directions.words}</q></p>
       } else {
-        <p class="staying">"The caller can stay where they are."</p>
+        <p class="staying">"The caller should still be {question.place.label.lower_ascii()}."</p>
       }
       <div class="script">
         <p class="eyebrow">
@@ -41,7 +41,7 @@ pub view QuestionCard(question: Question) {
         disabled={not desk.current.can_go_back()}
         on.click={desk.go_back()}
       >
-        <Icon name={icons.arrow_left}/>"Back"<KeyHint keys={keys.back_key}/>
+        <Icon name={icons.arrow_left}/>"Back"<KeyHint shortcut={:go_back}/>
       </button>
       <button class="ghost small" on.click={desk.cut_short()}>"End the call here"</button>
     </footer>
@@ -56,7 +56,7 @@ view AnswerButton(choice: Observation) {
   >
     <b>{choice.answer.label}</b>
     <small>{effect_of(choice)}</small>
-    <span class="corner"><KeyHint keys={keys.key_for(choice.answer)}/></span>
+    <span class="corner"><KeyHint shortcut={:answer(choice.answer)}/></span>
   </button>
 }
 

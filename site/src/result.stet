@@ -24,7 +24,8 @@ pub view Result() {
   <div class="row tools screen-only">
     if desk.current.can_go_back() {
       <button class="ghost" on.click={desk.go_back()}>
-        <Icon name={icons.arrow_left}/>"Back to the questions"
+        <Icon name={icons.arrow_left}/>
+        if desk.current.is_cut_short { "Resume the call" } else { "Undo last answer" }
       </button>
     }
     <button class="end copy" on.click={copy_slip()}>

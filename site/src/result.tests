@@ -51,6 +51,7 @@ test "answers that clash get a slip with nothing ticked" {
   tab = open_call("nyyn")
   tab.click("Red SOLAR label: No")
   expect tab.texts(css(".headline, .stamp")) == ["No type fits these answers", "Recheck"]
+  expect tab.has_text(css(".explanation"), "Red SOLAR label (no); Gray box marked BATTERY (no).")
   expect tab.count(css(".option")) == 0
 }
 
@@ -59,14 +60,14 @@ test "an emergency's slip keeps the observations, and names no type" {
   tab.click(css(".alarm"))
   expect tab.texts(css(".headline, .stamp")) == ["Smoke, hissing or swelling reported", "Emergency"]
   expect column(tab, 3) == ["No", "No", "Yes"]
-  expect tab.count(css(".option")) == 0 and not tab.is_visible("Back to the questions")
+  expect tab.count(css(".option")) == 0 and not tab.is_visible("Undo last answer")
 }
 
 test "a call can end early, and be taken up where it stopped" {
   tab = open_call("nyy")
   tab.click("End the call here")
   expect tab.is_visible("The call ended early, and it could be any of A3, B3.")
-  tab.click("Back to the questions")
+  tab.click("Resume the call")
   expect question_on(tab).contains("marked BATTERY")
 }
 
@@ -83,7 +84,7 @@ test "one caller's name doesn't end up on the next one's slip" {
   tab = open_call("")
   tab.click("End the call here")
   tab.type("Caller", "Ann Okafor")
-  tab.click("Back to the questions")
+  tab.click("Resume the call")
   tab.click("New call")
   tab.click("Clear and start")
   give(tab, "nny")
@@ -119,4 +120,13 @@ test "the slip can be copied as text" {
 
     Based only on what the caller described. Confirm on site before any work.
     """
+}
+
+test "a call that ended early has nothing to resume once a correction settles it" {
+  tab = open_call("nyy")
+  tab.click("End the call here")
+  tab.click("Red SOLAR label: No")
+  expect tab.is_visible("Type C3: Solo Island") and not tab.is_visible("Resume the call")
+  tab.click("Undo last answer")
+  expect question_on(tab).contains("GATEWAY")
 }

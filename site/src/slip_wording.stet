@@ -1,4 +1,5 @@
 // The slip's sentences, which its paper form and its plain text share.
+import ./evidence { contradiction }
 import ./questions { Question }
 import ./signs { separates }
 import ./slip { Line, Slip }
@@ -23,7 +24,10 @@ pub fn explanation(slip: Slip) -> Text {
     :unsettled if slip.is_cut_short =>
       "The call ended early, and it could be any of {codes(slip.possible)}."
     :unsettled => "The caller couldn't see enough, and it could be any of {codes(slip.possible)}."
-    :conflicting => "Either an answer is mistaken, or this system isn't one of the nine in the key."
+    :conflicting => {
+      clashing = contradiction(slip.lines.map(line => line.seen)).map(seen => seen.summary())
+      "These don't go together: {clashing.join("; ")}. Either one is mistaken, or the system isn't in the key."
+    }
     :emergency => "The questions were stopped, with advice to get away and call emergency services."
   }
 }
