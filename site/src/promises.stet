@@ -69,6 +69,8 @@ proof fn rival_is_ruled_out(observations: [Observation], actual: System, rival: 
   prove sign is not none
   if sign is some(question) and fits(rival, observations) {
     prove is_useful(question, observations)
+
+    // So it has been asked, and either a yes or a no would have ruled out one of the two.
     prove observations.any(seen => seen.question == question)
   }
 }
