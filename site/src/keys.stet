@@ -17,13 +17,8 @@ const commands: List<Command<Shortcut>> = [
 var listener = shortcuts.Listener()
 
 pub fn press(event: KeyEvent) {
-  // A key that's held down would answer questions that nobody has read. Enter would do it too, by
-  // clicking the button that has the focus.
-  if event.repeat {
-    if event.key == "Enter" { event.prevent_default() }
-    return
-  }
-
+  // A key that's held down would answer questions that nobody has read.
+  if event.repeat { return }
   shortcut = @listener.press(event, commands) else return
   match shortcut {
     :answer(answer) => desk.answer(answer)
