@@ -9,6 +9,7 @@ test "a call begins with safety, and the caller is told when to move" {
   give(tab, "n")
   expect tab.has_text(css(".directions"), "walk out to your electric meter")
   expect question_on(tab) == "Is there a red label near the meter with the word SOLAR on it?"
+  expect tab.has_text(css(".hint"), "the size of a postcard")
   give(tab, "y")
   expect tab.count(css(".directions")) == 0
   give(tab, "nnn")

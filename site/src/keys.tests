@@ -10,6 +10,10 @@ test "a whole call can be taken from the keyboard" {
   expect tab.is_visible("Type A3: Hybrid Island")
 }
 
+test "each button shows its own key" {
+  expect open_call("n").texts(css(".key-hint")) == ["!", "Y", "N", "C", "Backspace"]
+}
+
 test "no key brings the questions back after the alarm's" {
   tab = open_call("nn")
   for pressed in ["!", "backspace", "n"] { tab.press(pressed) }

@@ -10,6 +10,8 @@ fn column(tab: BrowserTab, number: Int) -> List<Text> {
 test "the slip names the type, with the observations that support it" {
   tab = open_call("nyn?y?nny")
   expect tab.texts(css(".headline, .stamp")) == ["Type B2: Add-on Reserve", "Identified"]
+  expect tab.has_text(css(".explanation"), "The battery has an inverter of its own")
+  expect tab.has_text(css(".explanation"), "only the circuits on a small second panel stay on")
   expect tab.texts(css(".is-established .option"))
     == ["Has its own inverter", "Backs up the essentials"]
   expect tab.attribute(css(".wiring"), "aria-label")
