@@ -15,7 +15,7 @@
 
 html, body { background: var(--desk) }
 
-/* These take the focus so that a screen reader follows the call, but they aren't controls. */
+/* The page takes the focus when a focused button goes, but it isn't a control. */
 [tabindex="-1"]:focus { outline: none }
 
 .panel {

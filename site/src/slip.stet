@@ -21,6 +21,7 @@ pub type Slip {
 }
 
 pub fn Slip.of(call: Call) -> Slip {
+  claim result.lines == lines_for(call.observations)
   claim (result.outcome == :emergency) == call.has_danger()
   claim every system: System {
     result.possible.has(system) == fits(system, call.observations)
