@@ -23,6 +23,30 @@ test "a caller who can't tell whether the garage is safe is kept out of it" {
   expect tab.has_text(css(".directions"), "stay out of the garage")
 }
 
+test "they're asked to stay out before every sign in the garage, in the longest call too" {
+  tab = open_call("?".repeat(8))
+  for _ in 0..6 {
+    expect tab.has_text(css(".directions"), "stay out of the garage")
+    give(tab, "?")
+  }
+
+  expect question_on(tab) == ""
+}
+
+test "they're still asked to stay out after a correction has sent them back to the meter" {
+  tab = open_call("nynnn?")
+  tab.click("Gray box marked BATTERY: Yes")
+  give(tab, "n")
+  expect tab.has_text(css(".directions"), "stay out of the garage")
+  expect tab.has_text(css(".directions"), "walk back")
+}
+
+test "they're asked to stay out once their No at the garage is changed to Can't tell" {
+  tab = open_call(each("nynnnn", "nynnnn?"))
+  tab.click("Smoke, hissing or swelling in the garage: Can't tell")
+  expect tab.has_text(css(".directions"), "stay out of the garage")
+}
+
 test "the alarm ends the questions at any point, even after the last" {
   tab = open_call("?".repeat(each(0..=14)))
   tab.click(css(".alarm"))

@@ -1,7 +1,7 @@
 // One call: what has been answered so far, and what comes next.
 import json { Json }
 import ./evidence { Observation, Verdict, could_narrow, fits, is_useful, verdict }
-import ./questions { Answer, Directions, Question }
+import ./questions { Answer, Directions, Place, Question }
 import ./systems { System }
 
 pub type Call {
@@ -89,8 +89,33 @@ pub fn Call.step(self) -> Step {
   :conclude(verdict(@observations))
 }
 
+pub spec fn Call.has_said(self, question: Question, answer: Answer) -> Bool {
+  any seen in @observations { seen.question == question and seen.answer == answer }
+}
+
+spec fn Call.is_asking_at(self, place: Place) -> Bool {
+  @step() is :ask(question) and question.place == place
+}
+
 // What to say before the question that's being asked. The caller is wherever they last answered.
 pub fn Call.directions(self) -> Directions? {
+  // A caller who can't tell whether the garage is safe is asked to stay out before each question
+  // there, and nobody else is.
+  claim (result == :stay_out or result == :back_but_stay_out)
+    == (@is_asking_at(:garage) and @has_said(:garage_check, :cant_tell))
+
+  // Nobody is invited in without having said that there's no danger there.
+  claim if result == :step_in { @has_said(:garage_check, :no) and not @has_danger() }
+
+  // A caller who has to move is told where to go.
+  claim if @observations.last() is some(last) {
+    match last.question.place {
+      :start => if @is_asking_at(:meter) { result == :to_meter }
+      :meter => if @is_asking_at(:garage) { result == :to_garage or result == :back_but_stay_out }
+      :garage => if @is_asking_at(:meter) { result == :back_to_meter }
+    }
+  }
+
   :ask(next) = @step() else return none
   last = @observations.last() else return :welcome
   is_garage_in_doubt =
@@ -98,9 +123,9 @@ pub fn Call.directions(self) -> Directions? {
   match (last.question.place, next.place) {
     (:start, :meter) => :to_meter
     (:garage, :meter) => :back_to_meter
-    (:meter, :garage) => :to_garage
+    (:meter, :garage) => if is_garage_in_doubt { :back_but_stay_out } else { :to_garage }
     (_, :garage) if is_garage_in_doubt => :stay_out
-    _ if last.question == :garage_check => :step_in
+    (_, :garage) if last.question == :garage_check => :step_in
     else => none
   }
 }
@@ -112,6 +137,8 @@ pub fn Call.answer(edit self, answer: Answer) {
     else => identical(self, old self)
   }
 
+  claim @is_cut_short == old @is_cut_short
+
   claim if answer == :cant_tell {
     every system: System {
       fits(system, @observations) == fits(system, old @observations)
@@ -120,6 +147,11 @@ pub fn Call.answer(edit self, answer: Answer) {
 
   claim if answer == :yes and (old self).step() is :ask(:first_check | :garage_check) {
     @step() == :get_away
+  }
+
+  // Doubt at the garage's entrance is met at once, so the call can't run out before it's said.
+  claim if answer == :cant_tell and (old self).step() == :ask(:garage_check) {
+    @directions() == :stay_out
   }
 
   if @step() is :ask(question) { @observations.push(Observation { question, answer }) }

@@ -16,6 +16,7 @@ pub table Directions | words: Str {
   to_garage          | "That's all at the meter. Please walk to the garage, and stop at the entrance."
   step_in            | "You can go in now. Stand a few steps back from the equipment."
   stay_out           | "To be safe, stay out of the garage. Just tell me what you can see from there."
+  back_but_stay_out  | "Please walk back, but stay out of the garage. Just look from the entrance."
 }
 
 pub table Answer | label: Str {
