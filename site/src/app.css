@@ -16,8 +16,8 @@ hgroup { margin-right: auto }
 hgroup h1 { margin: 0; font-size: 1.15rem; line-height: 1.2 }
 hgroup p { margin: 0; font-size: .85rem }
 
-.alarm { background: var(--alarm); border-color: var(--alarm); color: #fff; font-weight: 600 }
-.alarm:hover { background: #991b1b }
+/* An open dialog has its own alarm, and the one behind it can't be pressed. */
+.page:has(:global(dialog)) .top-bar :global(.alarm) { visibility: hidden }
 
 main { display: grid; grid-template-columns: minmax(0, 1fr) 400px; gap: 20px; align-items: start }
 main.alone { grid-template-columns: minmax(0, 820px); justify-content: center }
@@ -42,7 +42,7 @@ aside { position: sticky; top: 66px; grid-template-rows: auto minmax(0, 1fr); ma
 
 @media screen and (max-width: 540px) {
   .top-bar { gap: 6px; padding-block: 8px }
-  .top-bar button { padding-inline: 9px; font-size: .85rem }
+  .top-bar :global(button) { padding-inline: 9px; font-size: .85rem }
   .top-bar img { width: 26px; margin-right: auto }
   hgroup { position: absolute; clip-path: inset(50%) }
   .stage { gap: 8px }

@@ -1,11 +1,11 @@
 // A question key that helps a dispatcher work out how a caller's home battery is arranged.
-import icons { Icon }
 import widgets/dialog
 import widgets/toasts
+import ./alarm { AlarmButton }
 import ./answer_log { AnswerLog }
 import ./desk
 import ./emergency { Emergency }
-import ./keys { KeyHint }
+import ./keys
 import ./possibilities { Possibilities }
 import ./question_card { QuestionCard }
 import ./result { Result }
@@ -61,12 +61,7 @@ view TopBar() {
       <h1>"Battery Key"</h1>
       <p>"Identify a home battery from what the caller can see"</p>
     </hgroup>
-    if desk.step != :get_away {
-      <button class="alarm" on.click={desk.report_danger()}>
-        <Icon name={icons.triangle_alert}/>"Smoke, hissing or swelling"
-        <KeyHint shortcut={:alarm}/>
-      </button>
-    }
+    <AlarmButton/>
     <button disabled={desk.is_clear} on.click={start_new_call()}>"New call"</button>
   </header>
 }

@@ -27,6 +27,12 @@ pub fn press(event: KeyEvent) {
   }
 }
 
+// The question is hidden behind the dialog, so only the alarm's key works there.
+pub fn press_in_dialog(event: KeyEvent) {
+  alarm_only = commands.filter(command => command.id == :alarm)
+  if @listener.press(event, alarm_only) is not none { desk.report_danger() }
+}
+
 pub view KeyHint(shortcut: Shortcut) {
   command = commands.first_where(it => it.id == shortcut) else return
 

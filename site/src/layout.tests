@@ -32,6 +32,18 @@ test "the advice comes into view when the alarm is raised from the foot of the s
   expect is_in_window(tab, ".emergency ol", 760)
 }
 
+test "the alarm stays in reach at the foot of a type's details" {
+  (width, height) = each((390, 600), (1280, 500))
+  tab = open_call("n")
+  tab.resize(width, height)
+  tab.click(css(".tile", text: "B3"))
+  tab.scroll_by(css("dialog"), 0.0, 2000.0)
+  expect not is_in_window(tab, ".standing", height)
+  expect is_in_window(tab, ".alarm", height) and not tab.overflows_horizontally(css("dialog"))
+  tab.click(css(".alarm"))
+  expect is_in_window(tab, ".emergency li:first-child", height)
+}
+
 test "a printout has the slip and none of the controls" {
   tab = open_call("nny")
   expect tab.is_visible(css("button"))

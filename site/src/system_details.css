@@ -1,7 +1,8 @@
-.details { width: min(820px, 100vw - 24px); max-width: none }
+.details { width: min(820px, 100vw - 24px); max-width: none; padding-top: 0 }
 
-header { display: flex; align-items: center; justify-content: space-between; gap: 12px }
-h2 { margin: 0; font: 600 1.6rem var(--font-spoken) }
+/* The header stays in view as the details scroll, since it has the alarm. */
+header { position: sticky; top: 0; display: flex; flex-wrap: wrap; align-items: center; gap: 8px 10px; padding-block: 16px 8px; background: inherit }
+h2 { margin: 0 auto 0 0; font: 600 1.6rem var(--font-spoken) }
 
 .standing { padding: 8px 12px; border-radius: 8px; background: var(--wash) }
 .standing.out { background: var(--caution) }

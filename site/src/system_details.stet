@@ -1,8 +1,10 @@
 // One type's page in the field guide: how it's wired, what shows, and what has ruled it out.
 import widgets/dialog
+import ./alarm { AlarmButton }
 import ./desk
 import ./drawings/drawing { Drawing }
 import ./drawings/wiring { Wiring }
+import ./keys
 import ./questions { Question }
 import ./signs { Presence, presence }
 import ./systems { System, how_it_works, in_an_outage }
@@ -10,10 +12,17 @@ import ./systems { System, how_it_works, in_an_outage }
 pub view SystemDetails(system: System, on.close) {
   live against = desk.current.observations.filter(seen => seen.rules_out(system))
 
-  <dialog.Dialog class="details" aria-label="Type {system.code}" on.close={on.close()}>
+  <dialog.Dialog
+    class="details"
+    aria-label="Type {system.code}"
+    on.close={on.close()}
+    on.keydown={keys.press_in_dialog(event)}
+  >
     <header>
       <h2>"{system.code} · {system.title}"</h2>
-      <button class="small" on.click={on.close()}>"Close"</button>
+      <AlarmButton/>
+      // Without the focus here, a second press of Enter would raise the alarm.
+      <button autofocus on.click={on.close()}>"Close"</button>
     </header>
     if @against.is_empty() {
       <p class="standing">"This type fits every answer so far."</p>

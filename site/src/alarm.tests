@@ -1,0 +1,55 @@
+import test_tabs { BrowserTab, browser_only, css }
+import ./helpers { open_call, question_on }
+
+with test_tabs
+
+type Control = red_button | alarm_key
+
+// A click needs exactly one match, so this also fails if a second red button shows behind a dialog.
+fn raise_alarm(tab: BrowserTab, control: Control) {
+  match control {
+    :red_button => tab.click(css(".alarm"))
+    :alarm_key => tab.press("!")
+  }
+}
+
+fn shows_only_advice(tab: BrowserTab) -> Bool {
+  tab.is_visible("Get away from the battery now.")
+    and question_on(tab) == ""
+    and tab.count(css("dialog")) == 0
+}
+
+test "the alarm works while a type's details are open" {
+  tab = open_call(each("", "nynnnn", "nny"))
+  tab.click(css(".tile", text: "B2"))
+  expect tab.is_visible("B2 · Add-on Reserve")
+  raise_alarm(tab, each(Control.all))
+  expect shows_only_advice(tab)
+}
+
+test "pressing Enter twice on a type doesn't raise the alarm" {
+  tab = open_call("n")
+  tab.focus(css(".tile", text: "B2"))
+  tab.press("enter")
+  expect tab.count(css("dialog")) == 1
+  tab.press("enter")
+  expect question_on(tab).contains("SOLAR") and tab.count(css("dialog")) == 0
+}
+
+test "a double click on a type doesn't raise the alarm that opens under the pointer" {
+  tab = open_call("n")
+  tab.resize(1024, 860)
+  tile = css(".tile", text: "A1")
+  tab.double_click(tile)
+  expect tab.bounding_box(css(".alarm")).overlaps(tab.bounding_box(tile))
+  expect question_on(tab).contains("SOLAR")
+}
+
+test "the alarm's key works after a click on a dialog's text has taken the focus off its buttons" {
+  browser_only()
+  tab = open_call("n")
+  tab.click(css(".tile", text: "B2"))
+  tab.click(css("dialog h2"))
+  tab.press("!")
+  expect shows_only_advice(tab)
+}
