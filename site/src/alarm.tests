@@ -1,4 +1,4 @@
-import test_tabs { BrowserTab, browser_only, css }
+import test_tabs { BrowserTab, css }
 import ./helpers { open_call, question_on }
 
 with test_tabs
@@ -27,6 +27,16 @@ test "the alarm works while a type's details are open" {
   expect shows_only_advice(tab)
 }
 
+test "the alarm works while a new call is being confirmed, and the answers are kept" {
+  answers = each("n", "nny", "??????????????")
+  tab = open_call(answers)
+  tab.click("New call")
+  expect tab.is_visible("Clear and start")
+  raise_alarm(tab, each(Control.all))
+  expect shows_only_advice(tab)
+  expect tab.count(css(".observations tbody tr")) == answers.size
+}
+
 test "pressing Enter twice on a type doesn't raise the alarm" {
   tab = open_call("n")
   tab.focus(css(".tile", text: "B2"))
@@ -46,9 +56,9 @@ test "a double click on a type doesn't raise the alarm that opens under the poin
 }
 
 test "the alarm's key works after a click on a dialog's text has taken the focus off its buttons" {
-  browser_only()
   tab = open_call("n")
-  tab.click(css(".tile", text: "B2"))
+  tab.click(each(css(".tile", text: "B2"), css("button", text: "New call")))
+  tab.point_at(css("dialog h2"), 5.0, 5.0)  // This moves the test to a real browser.
   tab.click(css("dialog h2"))
   tab.press("!")
   expect shows_only_advice(tab)

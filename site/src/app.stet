@@ -1,27 +1,18 @@
 // A question key that helps a dispatcher work out how a caller's home battery is arranged.
-import widgets/dialog
 import widgets/toasts
 import ./alarm { AlarmButton }
 import ./answer_log { AnswerLog }
 import ./desk
 import ./emergency { Emergency }
 import ./keys
+import ./new_call { NewCallButton, NewCallDialog }
 import ./possibilities { Possibilities }
 import ./question_card { QuestionCard }
 import ./result { Result }
 import ./route { Route }
 
 // A call is never thrown away without asking.
-claim before desk.clear() { dialog.confirm returned true }
-
-action start_new_call() {
-  skip if running
-
-  detail = "This call's answers and its slip will be cleared."
-  if await dialog.confirm("Start a new call?", detail: detail, accept: "Clear and start") {
-    desk.clear()
-  }
-}
+claim before desk.clear() { new_call.confirm_clearing returned true }
 
 // Whatever has to be read aloud next is at the top, however far down the page had been scrolled.
 task show_each_step {
@@ -49,7 +40,7 @@ view Page() {
         <aside class="screen-only"><Possibilities/><AnswerLog/></aside>
       </main>
     }
-    <dialog.ConfirmDialog/>
+    <NewCallDialog/>
     <toasts.ToastList/>
   </div>
 }
@@ -62,6 +53,6 @@ view TopBar() {
       <p>"Identify a home battery from what the caller can see"</p>
     </hgroup>
     <AlarmButton/>
-    <button disabled={desk.is_clear} on.click={start_new_call()}>"New call"</button>
+    <NewCallButton/>
   </header>
 }
