@@ -1,0 +1,69 @@
+import test_tabs { BrowserTab, css }
+import ./helpers { open_call }
+
+with test_tabs
+
+// Every word counts here. If you change one, check that it only ever sends the caller away from the
+// battery, and asks them to do nothing to it.
+const reviewed_advice = """
+  Stop the questions. Read this aloud now.
+  Get away from the battery now.
+  Take everyone outside, well clear of the house and any smoke. Don't touch anything on the way.
+  Hang up and call emergency services.
+  Tell them that it's a home battery, and what you saw or heard.
+  Don't go back for anything.
+  Wait for the fire crew, even if it seems to have stopped.
+  Let the caller go, and don't send a van. This call can't be resumed.
+  """
+
+fn expect_whole_advice(tab: BrowserTab) {
+  lines = tab.texts(css(".emergency h2, .emergency li > *, .emergency p"))
+  expect lines.join("\n") == reviewed_advice
+
+  // Nothing else is in the panel, whatever its tag.
+  expect tab.texts(css(".emergency")).join("").replace(" ", "") == lines.join("").replace(" ", "")
+  expect tab.count(css(".question")) == 0
+}
+
+test "the alarm gives the whole advice, wherever the caller is" {
+  tab = open_call(each("", "ny", "nynnnn", "nynnn?", "nny", "??????????????"))
+  tab.press("!")
+  expect_whole_advice(tab)
+}
+
+test "a yes to a safety check gives the whole advice, which outlasts a reload" {
+  tab = open_call(each("y", "nynnny", "???????y"))
+  expect_whole_advice(tab)
+  tab.reload()
+  expect_whole_advice(tab)
+}
+
+test "a safety check that's changed to yes gives the whole advice, even after the call was ended" {
+  tab = open_call("nynnnn")
+  tab.click("End the call here")
+  tab.click("Smoke, hissing or swelling{each("", " in the garage")}: Yes")
+  expect_whole_advice(tab)
+}
+
+test "an emergency's slip tells the van to keep away, and nothing else" {
+  tab = open_call("y")
+  expect tab.texts(css(".notes li"))
+    == ["Don't attend until emergency services have cleared the site."]
+  tab.click("Copy as text")
+  expect tab.copied() == """
+    HOME BATTERY INSPECTION SLIP
+    No. 0389-1600, Mar 1, 2027, 9:00 AM
+
+    FINDING: Emergency
+    Smoke, hissing or swelling reported
+    The questions were stopped, with advice to get away and call emergency services.
+
+    OBSERVATIONS
+    - At the start: Smoke, hissing or swelling (yes). Danger reported.
+
+    FOR THE VAN
+    - Don't attend until emergency services have cleared the site.
+
+    Based only on what the caller described. Confirm on site before any work.
+    """
+}
