@@ -1,5 +1,6 @@
 // Everything that the dispatcher asks, in the words that she reads aloud. The caller is only ever
-// asked to walk, look and listen, and questions.tests holds every sentence here to that.
+// asked to walk, look and listen. questions.tests keeps every sentence here to words that are known
+// to be safe, and script.tests has the copy that was checked by hand.
 
 // The places come in the order in which the caller gets to them.
 pub table Place | label: Str {
