@@ -32,6 +32,9 @@ pub fn Call.has_answered(self, question: Question) -> Bool {
 }
 
 pub fn Call.has_danger(self) -> Bool {
+  claim result
+    == (@is_alarm_raised or @has_said(:first_check, :yes) or @has_said(:garage_check, :yes))
+
   @is_alarm_raised
     or @observations.any(seen => seen.question.is_safety_check() and seen.answer == :yes)
 }
@@ -161,6 +164,18 @@ pub fn Call.answer(edit self, answer: Answer) {
 pub fn Call.correct(edit self, question: Question, answer: Answer) {
   claim if old @has_danger() { identical(self, old self) }
 
+  // That one answer changes, and every other keeps its place.
+  claim @observations.size == old @observations.size
+  claim old @has_danger() or every at in 0..@observations.size {
+    was = (old @observations)[at]
+    @observations[at]
+      == if was.question == question { Observation { question, answer } } else { was }
+  }
+
+  claim if answer == :yes and question.is_safety_check() and old @has_answered(question) {
+    @step() == :get_away
+  }
+
   if @has_danger() { return }
   position = @observations.find_where(seen => seen.question == question) else return
   @observations[position].answer = answer
@@ -176,6 +191,12 @@ pub fn Call.can_go_back(self) -> Bool {
 // Resumes a call that was cut short, or else takes back the last answer.
 pub fn Call.go_back(edit self) {
   claim if old @has_danger() { identical(self, old self) }
+  claim old @has_danger() or not @is_cut_short
+  claim if old @has_danger() or old @is_cut_short or old @observations.is_empty() {
+    @observations == old @observations
+  } else {
+    @observations == (old @observations)[..old @observations.size - 1]
+  }
 
   if not @can_go_back() { return }
   if @is_cut_short { @is_cut_short = false } else { _ = @observations.pop() }
@@ -183,12 +204,16 @@ pub fn Call.go_back(edit self) {
 
 pub fn Call.cut_short(edit self) {
   claim if old @has_danger() { identical(self, old self) }
+  claim @observations == old @observations
+  claim old @has_danger() or @step() == :conclude(verdict(@observations))
+  claim @is_cut_short == (old @is_cut_short or (old self).step() is :ask(_))
 
   if @step() is :ask(_) { @is_cut_short = true }
 }
 
 pub fn Call.report_danger(edit self) {
   claim @step() == :get_away
+  claim @observations == old @observations
 
   @is_alarm_raised = true
 }
