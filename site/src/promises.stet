@@ -1,8 +1,10 @@
-// What the rules add up to, from the caller's side. Nothing here runs, and all of it is proved.
+// What the rules add up to, for a caller and the van. Nothing here runs, and all of it is proved.
 import ./call { Call }
 import ./evidence { Observation, are_true_of, could_narrow, fits, is_useful, verdict }
 import ./questions { Answer, Question }
 import ./signs { separates }
+import ./slip { Slip }
+import ./slip_wording { doubt_note, keep_away_note, notes_for_van, stays_live_note }
 import ./systems { System }
 
 // This is what `Call.answer` claims to do.
@@ -72,5 +74,25 @@ proof fn rival_is_ruled_out(observations: [Observation], actual: System, rival: 
 
     // So it has been asked, and either a yes or a no would have ruled out one of the two.
     prove observations.any(seen => seen.question == question)
+  }
+}
+
+// The van's crew is warned of each danger that the call reported or left open.
+pub proof fn the_van_is_warned(call: Call) {
+  spec notes = notes_for_van(Slip.of(call))
+  claim if call.has_danger() { notes == [keep_away_note] }
+  claim if is_safety_in_doubt(call) and not call.has_danger() { notes.has(doubt_note) }
+  claim if could_have_backup(call) and not call.has_danger() { notes.has(stays_live_note) }
+}
+
+spec fn is_safety_in_doubt(call: Call) -> Bool {
+  call.has_said(:first_check, :cant_tell)
+    or call.has_said(:garage_check, :cant_tell)
+    or not (call.has_answered(:first_check) or call.has_answered(:garage_check))
+}
+
+spec fn could_have_backup(call: Call) -> Bool {
+  any system: System {
+    system.backup != :no_backup and fits(system, call.observations)
   }
 }

@@ -22,6 +22,8 @@ pub type Slip {
 
 pub fn Slip.of(call: Call) -> Slip {
   claim result.lines == lines_for(call.observations)
+  claim result.lines.map(line => line.seen) == call.observations
+  claim result.is_cut_short == call.is_cut_short
   claim (result.outcome == :emergency) == call.has_danger()
   claim every system: System {
     result.possible.has(system) == fits(system, call.observations)
@@ -84,7 +86,24 @@ fn mark_for(possible: [System], applies_to: pure fn(System) -> Bool) -> Mark {
   if possible.all(applies_to) { :established } else { :possible }
 }
 
+// A box is ruled out when no type that's left has it, and otherwise ticked when they all do.
+spec fn is_fair(mark: Mark, possible: [System], applies_to: pure fn(System) -> Bool) -> Bool {
+  some_have_it = any system in possible { applies_to(system) }
+  some_lack_it = any system in possible { not applies_to(system) }
+  match mark {
+    :established => some_have_it and not some_lack_it
+    :possible => some_have_it and some_lack_it
+    :excluded => not some_have_it
+  }
+}
+
 pub fn Slip.arrangements(self) -> List<Finding> {
+  claim result.size == Arrangement.all.size
+  claim every at, option in Arrangement.all {
+    result[at].label == option.label
+      and is_fair(result[at].mark, @possible, it => it.arrangement == option)
+  }
+
   Arrangement.all.map(option => Finding {
     label: option.label,
     mark: mark_for(@possible, it => it.arrangement == option),
@@ -92,6 +111,12 @@ pub fn Slip.arrangements(self) -> List<Finding> {
 }
 
 pub fn Slip.backups(self) -> List<Finding> {
+  claim result.size == Backup.all.size
+  claim every at, option in Backup.all {
+    result[at].label == option.label
+      and is_fair(result[at].mark, @possible, it => it.backup == option)
+  }
+
   Backup.all.map(option => Finding {
     label: option.label,
     mark: mark_for(@possible, it => it.backup == option),

@@ -45,21 +45,28 @@ pub fn effect(line: Line) -> Text {
   if line.seen.answer == :cant_tell { "Rules out nothing" } else { "Rules out nothing more" }
 }
 
+pub const keep_away_note = "Don't attend until emergency services have cleared the site."
+
+pub const doubt_note =
+  "The caller didn't rule out smoke, hissing or swelling. Check from a distance first."
+
+pub const stays_live_note = "Circuits may stay live with the grid supply off."
+
 pub fn notes_for_van(slip: Slip) -> List<Text> {
-  if slip.outcome == :emergency {
-    return ["Don't attend until emergency services have cleared the site."]
+  claim if slip.outcome == :emergency { result == [keep_away_note] }
+  claim slip.outcome == :emergency or is_safety_confirmed(slip) or result.has(doubt_note)
+  claim if slip.outcome != :emergency and slip.possible.any(system => system.backup != :no_backup) {
+    result.has(stays_live_note)
   }
 
+  if slip.outcome == :emergency { return [keep_away_note] }
+
   var notes = List<Text>()
-  if not is_safety_confirmed(slip) {
-    notes.push(
-      "The caller didn't rule out smoke, hissing or swelling. Check from a distance first."
-    )
-  }
+  if not is_safety_confirmed(slip) { notes.push(doubt_note) }
 
   // When no type fits, nothing is known about backup either.
   if slip.possible.is_empty() or slip.possible.any(system => system.backup != :no_backup) {
-    notes.push("Circuits may stay live with the grid supply off.")
+    notes.push(stays_live_note)
   }
 
   for arrangement in Arrangement.all {

@@ -18,7 +18,8 @@ test "the van is warned of live circuits unless backup has been ruled out" {
 }
 
 test "the van is told when a safety check was missed or uncertain" {
-  expect notes_after(each("", "?ny", "nnnn?n"))[0].starts_with("The caller didn't rule out smoke")
+  expect notes_after(each("", "?ny", "nnnn?n"))[0]
+    == "The caller didn't rule out smoke, hissing or swelling. Check from a distance first."
 }
 
 test "an unsettled slip lists the signs that would settle it either way" {
