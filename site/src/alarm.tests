@@ -63,3 +63,27 @@ test "the alarm's key works after a click on a dialog's text has taken the focus
   tab.press("!")
   expect shows_only_advice(tab)
 }
+
+test "the alarm works whichever control was used last, even one that has since gone" {
+  tab = open_call("ny")
+  clicks = each(
+    "Back|Back",
+    "Red SOLAR label: No",
+    "End the call here",
+    "End the call here|Copy as text",
+    "End the call here|Resume the call",
+    "New call|Cancel",
+    "New call|Clear and start",
+  )
+  for label in clicks.split('|') { tab.click(label) }
+  raise_alarm(tab, each(Control.all))
+  expect shows_only_advice(tab)
+}
+
+test "in one of the slip's blanks the alarm's key is only typed, but the red button works" {
+  tab = open_call("nny")
+  tab.press_in("Caller", "!")
+  expect tab.is_visible("Type C3: Solo Island")
+  raise_alarm(tab, :red_button)
+  expect shows_only_advice(tab)
+}
