@@ -45,6 +45,12 @@ test "a safety check that's changed to yes gives the whole advice, even after th
   expect_whole_advice(tab)
 }
 
+test "filling in the slip leaves the advice in place" {
+  tab = open_call("y")
+  for blank in ["Caller", "Address", "Taken by"] { tab.type(blank, "Ann") }
+  expect_whole_advice(tab)
+}
+
 test "an emergency's slip tells the van to keep away, and nothing else" {
   tab = open_call("y")
   expect tab.texts(css(".notes li"))

@@ -14,6 +14,14 @@ test "the grid loses the types that each answer rules out" {
   expect possible_on(tab) == "A1 A2 A3 B1 B2 B3"
 }
 
+test "a screen reader is told which types are left" {
+  tab = open_call("ny")
+  expect tab.name_of(css(".tile", text: "A1"))
+    == "A1. Shares the solar inverter. No backup. Possible."
+  expect tab.name_of(css(".tile", text: "C1"))
+    == "C1. Stands alone, no solar. No backup. Ruled out."
+}
+
 test "a caller who can never tell leaves all nine, and none is marked" {
   tab = open_call("?".repeat(14))
   expect possible_on(tab) == "A1 A2 A3 B1 B2 B3 C1 C2 C3"

@@ -36,6 +36,40 @@ test "the slip names the type, with the observations that support it" {
   ]
 }
 
+// What the slip should say for a code's letter and for its digit, written out by hand.
+table meaning_of(symbol: u8) -> (Str, Str) {
+  'A'  => ("Shares the solar inverter", "The solar panels and the battery feed one inverter, which supplies the house.")
+  'B'  => ("Has its own inverter", "The battery has an inverter of its own, beside the one for the solar panels.")
+  'C'  => ("Stands alone, no solar", "There are no solar panels, and the battery charges from the grid.")
+  '1'  => ("No backup", "In an outage, the house goes dark like any other.")
+  '2'  => ("Backs up the essentials", "In an outage, only the circuits on a small second panel stay on.")
+  else => ("Backs up the whole house", "In an outage, a gateway cuts off the grid and the whole house stays on.")
+}
+
+test "each type's slip gives its own arrangement and backup, on paper and as text" {
+  (answers, code) = each(
+    ("nynnnnn", "A1"),
+    ("nynyn", "A2"),
+    ("nyyn", "A3"),
+    ("nynnyynn", "B1"),
+    ("nynyyy", "B2"),
+    ("nyyyy", "B3"),
+    ("nnnnnn", "C1"),
+    ("nnny", "C2"),
+    ("nny", "C3"),
+  )
+  (arrangement, wiring) = meaning_of(code[0])
+  (backup, outage) = meaning_of(code[1])
+  tab = open_call(answers)
+  expect tab.has_text(css(".headline"), "Type {code}:")
+  expect tab.texts(css(".explanation")) == ["{wiring} {outage}"]
+  expect tab.texts(css(".is-established .option")) == [arrangement, backup]
+  tab.click("Copy as text")
+  copied = tab.copied() else panic("nothing was copied")
+  expect copied.contains("FINDING: Identified\nType {code}:")
+  expect copied.contains("\n{wiring} {outage}\nArrangement: {arrangement}\nBackup: {backup}\n")
+}
+
 test "when several types fit, the slip ticks only what they share" {
   tab = open_call("nnn?n??")
   expect tab.texts(css(".headline, .stamp")) == ["2 types still fit", "Not settled"]
