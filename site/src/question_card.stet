@@ -48,11 +48,13 @@ pub view QuestionCard(question: Question) {
   </section>
 }
 
+// The second click of a double click would answer a question that nobody has read.
+fn is_an_answer(click: PointerEvent) -> Bool { click.click_count != 2 }
+
 view AnswerButton(choice: Observation) {
-  // The second click of a double click would answer a question that nobody has read.
   <button
     class="answer-{choice.answer.name}"
-    on.click={if event.click_count != 2 { desk.answer(choice.answer) }}
+    on.click={if is_an_answer(event) { desk.answer(choice.answer) }}
   >
     <b>{choice.answer.label}</b>
     <small>{effect_of(choice)}</small>

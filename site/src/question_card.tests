@@ -51,3 +51,8 @@ test "the cards keep to the script on the way back to the meter and out again" {
     expect_only_the_script(tab, call)
   }
 }
+
+// A test's tab can't click three times in a row, so this asks what the button asks.
+test "the third click of a triple click isn't an answer" {
+  expect not is_an_answer(PointerEvent { click_count: 3 })
+}
