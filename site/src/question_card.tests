@@ -56,3 +56,8 @@ test "the cards keep to the script on the way back to the meter and out again" {
 test "the third click of a triple click isn't an answer" {
   expect not is_an_answer(PointerEvent { click_count: 3 })
 }
+
+test "a run of clicks gives one answer, however long it is" (extra_clicks: u8) {
+  clicks = List.filled_by(1 + Int(extra_clicks), at => PointerEvent { click_count: at + 1 })
+  expect clicks.filter(is_an_answer).map(click => click.click_count) == [1]
+}
