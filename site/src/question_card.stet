@@ -48,8 +48,9 @@ pub view QuestionCard(question: Question) {
   </section>
 }
 
-// The second click of a double click would answer a question that nobody has read.
-fn is_an_answer(click: PointerEvent) -> Bool { click.click_count != 2 }
+// After the first of several quick clicks, the rest would answer questions that nobody has read.
+// A button that's pressed from the keyboard has a count of 0.
+fn is_an_answer(click: PointerEvent) -> Bool { click.click_count <= 1 }
 
 view AnswerButton(choice: Observation) {
   <button
