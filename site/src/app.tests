@@ -47,6 +47,15 @@ test "they're asked to stay out once their No at the garage is changed to Can't 
   expect tab.has_text(css(".directions"), "stay out of the garage")
 }
 
+test "a caller who found the garage safe is invited in again after going back to the meter" {
+  tab = open_call("nynnnn")
+  tab.click("Gray box marked BATTERY: Yes")
+  give(tab, "n")
+  expect question_on(tab).starts_with("Does the battery's cable")
+  expect not tab.has_text(css(".directions"), "stop at the entrance")
+  expect tab.has_text(css(".directions"), "into the garage")
+}
+
 test "the alarm ends the questions at any point, even after the last" {
   tab = open_call("?".repeat(each(0..=14)))
   tab.click(css(".alarm"))
