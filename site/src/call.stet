@@ -1,7 +1,7 @@
 // One call: what has been answered so far, and what comes next.
 import json { Json }
 import ./evidence { Observation, Verdict, could_narrow, fits, is_useful, verdict }
-import ./questions { Answer, Directions, Place, Question }
+import ./questions { Answer, Directions, Place, Question, Spot, leads_to }
 import ./systems { System }
 
 pub type Call {
@@ -100,6 +100,18 @@ spec fn Call.is_asking_at(self, place: Place) -> Bool {
   @step() is :ask(question) and question.place == place
 }
 
+// Where the caller has to stand to answer a question.
+fn Call.spot_for(self, question: Question) -> Spot {
+  claim (result == :in_garage) == (question.place == :garage and @has_said(:garage_check, :no))
+
+  is_garage_safe = @observations.has(Observation { question: :garage_check, answer: :no })
+  match question.place {
+    :start => :anywhere
+    :meter => :by_meter
+    :garage => if is_garage_safe { :in_garage } else { :at_entrance }
+  }
+}
+
 // What to say before the question that's being asked. The caller is wherever they last answered.
 pub fn Call.directions(self) -> Directions? {
   // A caller who can't tell whether the garage is safe is asked to stay out before each question
@@ -109,6 +121,9 @@ pub fn Call.directions(self) -> Directions? {
 
   // Nobody is invited in without having said that there's no danger there.
   claim if result == :step_in { @has_said(:garage_check, :no) and not @has_danger() }
+
+  // A caller who follows a direction ends up where they can answer the question.
+  claim if result is some(given) and @step() is :ask(asked) { leads_to(given) == @spot_for(asked) }
 
   // A caller who has to move is told where to go.
   claim if @observations.last() is some(last) {

@@ -20,6 +20,16 @@ pub table Directions | words: Str {
   back_but_stay_out  | "Please walk back, but stay out of the garage. Just look from the entrance."
 }
 
+// Where a caller can stand. The garage has two spots, since nobody goes in until it's found safe.
+pub type Spot = anywhere | by_meter | at_entrance | in_garage
+
+pub table leads_to(directions: Directions) -> Spot {
+  :welcome                                      => :anywhere
+  :to_meter or :back_to_meter                   => :by_meter
+  :to_garage or :stay_out or :back_but_stay_out => :at_entrance
+  :step_in                                      => :in_garage
+}
+
 pub table Answer | label: Str {
   yes            | "Yes"
   no             | "No"
