@@ -21,7 +21,7 @@ test "a correction that reopens the meter says so, and then leads to the garage 
   tab.click("Gray box marked BATTERY: Yes")
   expect tab.has_text(css(".directions"), "go back to the meter")
   give(tab, "n")
-  expect tab.has_text(css(".directions"), "walk to the garage")
+  expect tab.has_text(css(".directions"), "walk back into the garage")
 }
 
 test "answers that contradict each other are marked until one is mended" {

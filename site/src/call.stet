@@ -120,7 +120,9 @@ pub fn Call.directions(self) -> Directions? {
     == (@is_asking_at(:garage) and @has_said(:garage_check, :cant_tell))
 
   // Nobody is invited in without having said that there's no danger there.
-  claim if result == :step_in { @has_said(:garage_check, :no) and not @has_danger() }
+  claim if result is some(:step_in | :back_in) {
+    @has_said(:garage_check, :no) and not @has_danger()
+  }
 
   // A caller who follows a direction ends up where they can answer the question.
   claim if result is some(given) and @step() is :ask(asked) { leads_to(given) == @spot_for(asked) }
@@ -129,7 +131,9 @@ pub fn Call.directions(self) -> Directions? {
   claim if @observations.last() is some(last) {
     match last.question.place {
       :start => if @is_asking_at(:meter) { result == :to_meter }
-      :meter => if @is_asking_at(:garage) { result == :to_garage or result == :back_but_stay_out }
+      :meter => if @is_asking_at(:garage) {
+        result is some(:to_garage | :back_in | :back_but_stay_out)
+      }
       :garage => if @is_asking_at(:meter) { result == :back_to_meter }
     }
   }
@@ -141,7 +145,8 @@ pub fn Call.directions(self) -> Directions? {
   match (last.question.place, next.place) {
     (:start, :meter) => :to_meter
     (:garage, :meter) => :back_to_meter
-    (:meter, :garage) => if is_garage_in_doubt { :back_but_stay_out } else { :to_garage }
+    (:meter, :garage) if next == :garage_check => :to_garage
+    (:meter, :garage) => if is_garage_in_doubt { :back_but_stay_out } else { :back_in }
     (_, :garage) if is_garage_in_doubt => :stay_out
     (_, :garage) if last.question == :garage_check => :step_in
     else => none

@@ -16,6 +16,7 @@ pub table Directions | words: Str {
   back_to_meter      | "That changes things. Could you go back to the meter for a moment?"
   to_garage          | "That's all at the meter. Please walk to the garage, and stop at the entrance."
   step_in            | "You can go in now. Stand a few steps back from the equipment."
+  back_in            | "Please walk back into the garage, and stand a few steps from the equipment."
   stay_out           | "To be safe, stay out of the garage. Just tell me what you can see from there."
   back_but_stay_out  | "Please walk back, but stay out of the garage. Just look from the entrance."
 }
@@ -27,7 +28,7 @@ pub table leads_to(directions: Directions) -> Spot {
   :welcome                                      => :anywhere
   :to_meter or :back_to_meter                   => :by_meter
   :to_garage or :stay_out or :back_but_stay_out => :at_entrance
-  :step_in                                      => :in_garage
+  :step_in or :back_in                          => :in_garage
 }
 
 pub table Answer | label: Str {
