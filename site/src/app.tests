@@ -56,6 +56,27 @@ test "a caller who found the garage safe is invited in again after going back to
   expect tab.has_text(css(".directions"), "into the garage")
 }
 
+test "a caller at the garage is sent back when Back reaches a question at the meter" {
+  tab = open_call("nynnnn")
+  for _ in 0..2 { tab.click("Back") }
+  expect question_on(tab).contains("near the meter")
+  expect tab.has_text(css(".question"), "go back to the meter")
+}
+
+test "a caller who has just been sent to the garage is sent back if a correction needs the meter" {
+  tab = open_call("nynnn")
+  tab.click("Gray box marked BATTERY: Yes")
+  expect tab.has_text(css(".question"), "go back to the meter")
+  tab.reload()
+  expect tab.has_text(css(".question"), "go back to the meter")
+}
+
+test "a caller who was kept out is invited in once their Can't tell is changed to No" {
+  tab = open_call("nynnn??")
+  tab.click("Smoke, hissing or swelling in the garage: No")
+  expect tab.has_text(css(".question"), "You can go in now.")
+}
+
 test "the alarm ends the questions at any point, even after the last" {
   tab = open_call("?".repeat(each(0..=14)))
   tab.click(css(".alarm"))
