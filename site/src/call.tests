@@ -62,3 +62,32 @@ test "correcting a safety check to yes ends the call for good" {
   call.go_back()
   expect call.step() == :get_away
 }
+
+type Press = answer(Answer) | correct(row: u8, answer: Answer) | back | end
+
+fn apply(edit call: Call, press: Press) {
+  match press {
+    :answer(answer) => call.answer(answer)
+    :correct(row, answer) => {
+      if call.observations.is_empty() { return }
+      call.correct(asked(call)[Int(row) % call.observations.size], answer)
+    }
+    :back => call.go_back()
+    :end => call.cut_short()
+  }
+}
+
+// Moves the caller as the card says to, if it does, and checks where that leaves them.
+fn follow_card(call: Call, edit standing: Spot) {
+  if call.directions() is some(given) { standing = leads_to(given) }
+  if call.step() is :ask(question) { expect standing == call.spot_for(question) }
+}
+
+test "a caller who moves only when told to is always in the right place" (presses: List<Press>) {
+  opening = call_with(each("", "nynnn", "n??????n?", "n????????")).observations
+  var call = Call(), standing = Spot.anywhere
+  for press in opening.map(seen => Press.answer(seen.answer)) + presses {
+    apply(edit call, press)
+    follow_card(call, edit standing)
+  }
+}
