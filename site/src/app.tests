@@ -77,6 +77,15 @@ test "a caller who was kept out is invited in once their Can't tell is changed t
   expect tab.has_text(css(".question"), "You can go in now.")
 }
 
+test "a caller who's already in the right place isn't told to move" {
+  tab = open_call("nynnn")
+  for _ in 0..2 { tab.click("Back") }
+  give(tab, "n")
+  expect tab.is_visible("The caller should still be at the meter.")
+  tab.click(each("Back", "Red SOLAR label: Can't tell"))
+  expect tab.is_visible("The caller should still be at the meter.")
+}
+
 test "the alarm ends the questions at any point, even after the last" {
   tab = open_call("?".repeat(each(0..=14)))
   tab.click(css(".alarm"))
@@ -101,7 +110,7 @@ test "Back asks the last question again" {
   tab.click("Back")
   expect question_on(tab).contains("SOLAR")
   tab.click("Back")
-  expect tab.is_disabled("Back")
+  expect tab.is_disabled("Back") and tab.is_disabled("New call")
 }
 
 test "a new call starts only once it's confirmed" {

@@ -10,6 +10,9 @@ pub type Call {
   is_alarm_raised: Bool = false,
   // The dispatcher stopped while there were still questions to ask.
   pub readonly is_cut_short: Bool = false,
+  // Since the latest answer, a correction or a step back has changed where the caller has to be. So
+  // the answers no longer show where they are.
+  is_rerouted: Bool = false,
 }
   // No question has two answers.
   // allow(slow-guard): there are only fourteen questions, so a longer list repeats one early on.
@@ -25,7 +28,7 @@ pub type Step = ask(Question) | conclude(Verdict) | get_away
 
 pub fn Call.new() -> Call { Call {} }
 
-pub fn Call.is_blank(self) -> Bool { self == Call {} }
+pub fn Call.is_blank(self) -> Bool { self == Call { is_rerouted: @is_rerouted } }
 
 pub fn Call.has_answered(self, question: Question) -> Bool {
   @observations.any(seen => seen.question == question)
@@ -54,6 +57,8 @@ fn Call.is_due(self, question: Question) -> Bool {
     else => @is_worth_asking(question)
   }
 }
+
+fn Call.next_question(self) -> Question? { Question.all.first_where(question => @is_due(question)) }
 
 pub fn Call.step(self) -> Step {
   claim (result == :get_away) == @has_danger()
@@ -85,10 +90,7 @@ pub fn Call.step(self) -> Step {
   }
 
   if @has_danger() { return :get_away }
-  if not @is_cut_short and Question.all.first_where(question => @is_due(question)) is some(next) {
-    return :ask(next)
-  }
-
+  if not @is_cut_short and @next_question() is some(next) { return :ask(next) }
   :conclude(verdict(@observations))
 }
 
@@ -112,7 +114,13 @@ fn Call.spot_for(self, question: Question) -> Spot {
   }
 }
 
-// What to say before the question that's being asked. The caller is wherever they last answered.
+// Where the caller is wanted. Once there's nothing left to ask, that's where they last answered.
+fn Call.spot(self) -> Spot {
+  if @next_question() is some(next) { return @spot_for(next) }
+  if @observations.last() is some(last) { @spot_for(last.question) } else { :anywhere }
+}
+
+// What to say before the question that's being asked.
 pub fn Call.directions(self) -> Directions? {
   // A caller who can't tell whether the garage is safe is asked to stay out before each question
   // there, and nobody else is.
@@ -145,10 +153,11 @@ pub fn Call.directions(self) -> Directions? {
   match (last.question.place, next.place) {
     (:start, :meter) => :to_meter
     (:garage, :meter) => :back_to_meter
-    (:meter, :garage) if next == :garage_check => :to_garage
+    (:meter, :meter) if @is_rerouted => :back_to_meter
+    (_, :garage) if next == :garage_check => :to_garage
     (:meter, :garage) => if is_garage_in_doubt { :back_but_stay_out } else { :back_in }
     (_, :garage) if is_garage_in_doubt => :stay_out
-    (_, :garage) if last.question == :garage_check => :step_in
+    (_, :garage) if last.question == :garage_check or @is_rerouted => :step_in
     else => none
   }
 }
@@ -177,7 +186,9 @@ pub fn Call.answer(edit self, answer: Answer) {
     @directions() == :stay_out
   }
 
-  if @step() is :ask(question) { @observations.push(Observation { question, answer }) }
+  :ask(question) = @step() else return
+  @observations.push(Observation { question, answer })
+  @is_rerouted = false
 }
 
 // Changes an earlier answer. The others stay, so that the caller needn't walk round again.
@@ -198,10 +209,12 @@ pub fn Call.correct(edit self, question: Question, answer: Answer) {
 
   if @has_danger() { return }
   position = @observations.find_where(seen => seen.question == question) else return
+  spot_before = @spot()
   @observations[position].answer = answer
+  if @spot() != spot_before { @is_rerouted = true }
 
   // The correction may have settled a call that was cut short, which leaves nothing to resume.
-  if not Question.all.any(other => @is_due(other)) { @is_cut_short = false }
+  if @next_question() is none { @is_cut_short = false }
 }
 
 pub fn Call.can_go_back(self) -> Bool {
@@ -219,7 +232,9 @@ pub fn Call.go_back(edit self) {
   }
 
   if not @can_go_back() { return }
+  spot_before = @spot()
   if @is_cut_short { @is_cut_short = false } else { _ = @observations.pop() }
+  if @spot() != spot_before { @is_rerouted = true }
 }
 
 pub fn Call.cut_short(edit self) {
