@@ -32,6 +32,13 @@ test "the advice comes into view when the alarm is raised from the foot of the s
   expect is_in_window(tab, ".emergency ol", 760)
 }
 
+test "the direction to stay out comes into view when the garage's check is corrected on a phone" {
+  tab = open_call("n??????n??")
+  tab.resize(390, 760)
+  tab.click("Smoke, hissing or swelling in the garage: Can't tell")
+  expect is_in_window(tab, ".directions", 760)
+}
+
 test "the alarm stays in reach at the foot of a type's details" {
   (width, height) = each((390, 600), (1280, 500))
   tab = open_call("n")
