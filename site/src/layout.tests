@@ -39,6 +39,26 @@ test "the direction to stay out comes into view when the garage's check is corre
   expect is_in_window(tab, ".directions", 760)
 }
 
+test "whichever answer is corrected, any new words to read aloud come into view" {
+  set_time_limit(120s)
+  tab = open_call("nyn?y?n?")
+  tab.resize(390, 600)
+  spoken = css(".directions, .question h2")
+  for row in reverse 1..=8 {
+    given = tab.name_of(css(".log li:nth-child({row}) [aria-pressed=true]"))
+    subject = tab.texts(css(".log .subject"))[row - 1]
+    for choice in ["{subject}: No", "{subject}: Can't tell", given] {
+      before = tab.texts(spoken)
+      tab.scroll_by(css(".top-bar"), 0.0, 2000.0)
+      tab.press_in(choice, "enter")
+      after = tab.texts(spoken)
+      if after != before and not after.is_empty() {
+        expect is_in_window(tab, ".question [aria-live]", 600)
+      }
+    }
+  }
+}
+
 test "the alarm stays in reach at the foot of a type's details" {
   (width, height) = each((390, 600), (1280, 500))
   tab = open_call("n")
