@@ -71,6 +71,12 @@ test "the alarm stays in reach at the foot of a type's details" {
   expect is_in_window(tab, ".emergency li:first-child", height)
 }
 
+test "the answers so far have room in a wide, short window" {
+  tab = open_call("nynnn")
+  tab.resize(1093, 500)
+  expect tab.bounding_box(css(".log")).height >= 100.0
+}
+
 test "a printout has the slip and none of the controls" {
   tab = open_call("nny")
   expect tab.is_visible(css("button"))
