@@ -77,6 +77,23 @@ test "the answers so far have room in a wide, short window" {
   expect tab.bounding_box(css(".log")).height >= 100.0
 }
 
+test "an answer can be seen and corrected, whatever the window's shape" {
+  set_time_limit(120s)
+  tab = open_call("nynnnn")
+  for width in [320, 900, 901, 1280] {
+    for height in [360, 501, 560, 900] {
+      tab.resize(width, height)
+
+      // The first of these leaves no type, so the list shares its room with a warning.
+      for choice in ["Red SOLAR label: No", "Red SOLAR label: Yes"] {
+        tab.click(choice)
+        expect tab.attribute(choice, "aria-pressed") == "true"
+        expect tab.bounding_box(css(".scroller")).height >= 2.0 * tab.bounding_box(choice).height
+      }
+    }
+  }
+}
+
 test "a printout has the slip and none of the controls" {
   tab = open_call("nny")
   expect tab.is_visible(css("button"))
