@@ -26,6 +26,11 @@ aside { position: sticky; top: 66px; grid-template-rows: auto minmax(0, 1fr); ma
 
 .alert { margin-bottom: 12px }
 
+/* In a window this short, even the small grid would leave no room for the answers so far. */
+@media screen and (max-height: 460px) {
+  aside { position: static; max-height: none }
+}
+
 @media screen and (max-width: 1100px) {
   main { grid-template-columns: minmax(0, 1fr) 350px }
 }

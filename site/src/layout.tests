@@ -81,7 +81,7 @@ test "an answer can be seen and corrected, whatever the window's shape" {
   set_time_limit(120s)
   tab = open_call("nynnnn")
   for width in [320, 900, 901, 1280] {
-    for height in [360, 501, 560, 900] {
+    for height in [360, 461, 501, 560, 621, 900] {
       tab.resize(width, height)
 
       // The first of these leaves no type, so the list shares its room with a warning.

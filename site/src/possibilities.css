@@ -40,6 +40,12 @@ header b { color: var(--foreground); font-size: 1.5rem }
   .picture, .legend { display: none }
 }
 
+/* In a short window, the pictures give up their room to the answers so far. */
+@media (min-width: 901px) and (max-height: 620px) {
+  .tile { padding-block: 4px }
+  .picture, .legend { display: none }
+}
+
 /* A window this short has no room to spare. */
 @media (max-height: 500px) {
   .possibilities { position: static }
