@@ -94,6 +94,14 @@ test "an answer can be seen and corrected, whatever the window's shape" {
   }
 }
 
+test "tabbing to an earlier answer brings it out from under the possibilities" {
+  tab = open_call("nynnn")
+  tab.resize(800, 600)
+  for _ in 0..22 { tab.press("tab") }
+  expect tab.is_focused("Yellow STAYS LIVE warning: Yes")
+  expect not tab.bounding_box(css(":focus")).overlaps(tab.bounding_box(css(".possibilities")))
+}
+
 test "a printout has the slip and none of the controls" {
   tab = open_call("nny")
   expect tab.is_visible(css("button"))
