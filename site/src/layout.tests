@@ -102,6 +102,26 @@ test "tabbing to an earlier answer brings it out from under the possibilities" {
   expect not tab.bounding_box(css(":focus")).overlaps(tab.bounding_box(css(".possibilities")))
 }
 
+test "every control that Tab reaches is clear of the bars that stay in view" {
+  set_time_limit(120s)
+  tab = open_call(each("nynnn", "nny"))
+  tab.resize(800, 600)
+  control = css("button:focus, textarea:focus")
+  for (pressed, goal) in [
+    ("tab", ".log li:last-child button:last-child"),
+    ("shift+tab", ".alarm"),
+  ] {
+    while not tab.is_focused(css(goal)) {
+      tab.press(pressed)
+      for bar in [".top-bar", ".possibilities"] {
+        if tab.count(control) == 1 and tab.count(css("{bar} :focus")) == 0 {
+          expect not tab.bounding_box(control).overlaps(tab.bounding_box(css(bar)))
+        }
+      }
+    }
+  }
+}
+
 test "a printout has the slip and none of the controls" {
   tab = open_call("nny")
   expect tab.is_visible(css("button"))
