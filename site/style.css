@@ -18,6 +18,13 @@ html, body { background: var(--desk) }
 /* The page takes the focus when a focused button goes, but it isn't a control. */
 [tabindex="-1"]:focus { outline: none }
 
+/* A control that takes the focus is scrolled clear of the bars that stay in view. */
+html:has(.stage :focus, .log :focus) { scroll-padding-top: 76px }
+
+@media (max-width: 900px) and (min-height: 501px) {
+  html:has(.stage :focus, .log :focus) { scroll-padding-bottom: 144px }
+}
+
 .panel {
   background: var(--surface);
   border: 1px solid var(--border);
