@@ -37,6 +37,13 @@ test "the alarm works while a new call is being confirmed, and the answers are k
   expect tab.count(css(".observations tbody tr")) == answers.size
 }
 
+test "the alarm's key takes the dialog away from the advice, even if the last call was an emergency" {
+  tab = open_call("y")
+  tab.click("New call")
+  raise_alarm(tab, :alarm_key)
+  expect shows_only_advice(tab)
+}
+
 test "pressing Enter twice on a type doesn't raise the alarm" {
   tab = open_call("n")
   tab.focus(css(".tile", text: "B2"))
