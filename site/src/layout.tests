@@ -32,6 +32,16 @@ test "the advice comes into view when the alarm is raised from the foot of the s
   expect is_in_window(tab, ".emergency ol", 760)
 }
 
+test "the alarm's key puts the advice in plain view, from a question, a slip or an emergency" {
+  set_time_limit(120s)
+  tab = open_call(each("nynnn", "nny", "y"))
+  tab.resize(390, 760)
+  tab.scroll_by(css(".top-bar"), 0.0, 2000.0)
+  if each(false, true) { tab.click("New call") }
+  tab.press("!")
+  expect tab.count(css("dialog")) == 0 and is_in_window(tab, ".emergency ol", 760)
+}
+
 test "the direction to stay out comes into view when the garage's check is corrected on a phone" {
   tab = open_call("n??????n??")
   tab.resize(390, 760)
