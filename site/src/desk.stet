@@ -23,6 +23,9 @@ pub live step = @current.step()
 pub live possible = remaining(@current.observations)
 pub live is_clear = @current.is_blank() and @papers.is_blank()
 
+// The advice is brought into view at every alarm, even one that leaves the call as it was.
+pub var alarm_count = 0
+
 // A call is timed from its first answer, since the page may have been open all morning.
 fn change_call(change: pure fn(edit Call)) {
   now = Clock.now()
@@ -42,7 +45,10 @@ pub fn go_back() { change_call(call => call.go_back()) }
 
 pub fn cut_short() { change_call(call => call.cut_short()) }
 
-pub fn report_danger() { change_call(call => call.report_danger()) }
+pub fn report_danger() {
+  change_call(call => call.report_danger())
+  @alarm_count += 1
+}
 
 pub fn fill_in(blank: Blank, text: Str) {
   @ticket.change(saved => saved.papers.entries[blank] = text)

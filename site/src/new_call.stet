@@ -12,9 +12,9 @@ var reply = Reply.keep_call
 // Whether the dispatcher picks "Clear and start". A report of danger meanwhile counts as a no, and
 // takes the dialog away from in front of the advice.
 pub fn confirm_clearing() -> Bool {
-  had_danger = desk.current.has_danger()
+  alarms_before = desk.alarm_count
   @reply = :awaited
-  await until @reply != :awaited or desk.current.has_danger() != had_danger
+  await until @reply != :awaited or desk.alarm_count != alarms_before
   @reply == :clear_call
 }
 
