@@ -51,6 +51,12 @@ test "filling in the slip leaves the advice in place" {
   expect_whole_advice(tab)
 }
 
+test "the slip has an observation for a danger that was reported unasked" {
+  tab = open_call("n")
+  tab.press("!")
+  expect tab.has_text(css(".observations"), "Danger reported")
+}
+
 test "an emergency's slip tells the van to keep away, and nothing else" {
   tab = open_call("y")
   expect tab.texts(css(".notes li"))
