@@ -57,6 +57,17 @@ test "the slip has an observation for a danger that was reported unasked" {
   expect tab.has_text(css(".observations"), "Danger reported")
 }
 
+test "a slip lists one report of danger if it's an emergency's, and otherwise none" {
+  tab = open_call(each("", "y", "?", "ny", "nynnny", "nynnn?", "nny", "??????????????"))
+  if tab.count(css(".question")) == 1 { tab.click("End the call here") }
+  for _ in 0..each(0..=2) { tab.press("!") }
+  reports = tab.count(css(".stamp", text: "Emergency"))
+  expect tab.count(css(".observations td", text: "Danger reported")) == reports
+  tab.click("Copy as text")
+  copied = tab.copied() else panic("nothing was copied")
+  expect copied.lines().count(line => line.ends_with("(yes). Danger reported.")) == reports
+}
+
 test "an emergency's slip tells the van to keep away, and nothing else" {
   tab = open_call("y")
   expect tab.texts(css(".notes li"))
