@@ -34,7 +34,7 @@ test "the alarm works while a new call is being confirmed, and the answers are k
   expect tab.is_visible("Clear and start")
   raise_alarm(tab, each(Control.all))
   expect shows_only_advice(tab)
-  expect tab.count(css(".observations tbody tr")) == answers.size
+  expect tab.count(css(".observations tbody tr")) == answers.size + 1  // The last is the alarm's.
 }
 
 test "the alarm's key takes the dialog away from the advice, even if the last call was an emergency" {

@@ -95,7 +95,9 @@ test "an emergency's slip keeps the observations, and names no type" {
   tab = open_call("nny")
   tab.click(css(".alarm"))
   expect tab.texts(css(".headline, .stamp")) == ["Smoke, hissing or swelling reported", "Emergency"]
-  expect column(tab, 3) == ["No", "No", "Yes"]
+  expect column(tab, 3) == ["No", "No", "Yes", "Yes"]
+  expect tab.texts(css(".observations tr:last-child td"))
+    == ["Smoke, hissing or swelling, reported unasked", "During the call", "Yes", "Danger reported"]
   expect tab.count(css(".option")) == 0 and not tab.is_visible("Undo last answer")
 }
 

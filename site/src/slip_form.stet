@@ -20,7 +20,7 @@ pub view SlipForm(slip: Slip) {
     </header>
     <div class="pair"><Entry blank={:caller}/><Entry blank={:address}/></div>
     <Part title="Finding"><Conclusion slip={slip}/></Part>
-    <Part title="Observations"><ObservationTable lines={slip.lines}/></Part>
+    <Part title="Observations"><ObservationTable rows={slip_wording.observation_rows(slip)}/></Part>
     <Part title="For the van">
       <ul class="notes">
         for note in slip_wording.notes_for_van(slip) { <li>{note}</li> }

@@ -1,7 +1,7 @@
 // The slip as plain text, to paste into a job ticket or a message.
 import ./paperwork { Blank, Paperwork }
 import ./slip { Finding, Slip }
-import ./slip_wording { effect, explanation, headline, notes_for_van, small_print }
+import ./slip_wording { explanation, headline, notes_for_van, observation_rows, small_print }
 
 pub fn slip_text(slip: Slip, papers: Paperwork, date: Str) -> Text {
   var text = "HOME BATTERY INSPECTION SLIP\nNo. {papers.number()}, {date}\n"
@@ -17,9 +17,10 @@ pub fn slip_text(slip: Slip, papers: Paperwork, date: Str) -> Text {
   }
 
   text += "\nOBSERVATIONS\n"
-  if slip.lines.is_empty() { text += "No questions were answered.\n" }
-  for line in slip.lines {
-    text += "- {line.seen.question.place.label}: {line.seen.summary()}. {effect(line)}.\n"
+  rows = observation_rows(slip)
+  if rows.is_empty() { text += "No questions were answered.\n" }
+  for row in rows {
+    text += "- {row.place}: {row.subject} ({row.answer.lower_ascii()}). {row.effect}.\n"
   }
 
   text += "\nFOR THE VAN\n"

@@ -1,4 +1,5 @@
 // The slip's sentences, which its paper form and its plain text share.
+import fields
 import ./evidence { contradiction }
 import ./questions { Question }
 import ./signs { separates }
@@ -32,10 +33,41 @@ pub fn explanation(slip: Slip) -> Text {
   }
 }
 
-pub fn effect(line: Line) -> Text {
+// One row under "Observations".
+pub data Row { subject: Text, place: Text, answer: Text, effect: Text }
+pub Row is fields.Fields
+
+const danger_effect = "Danger reported"
+
+const unasked_report = Row {
+  subject: "Smoke, hissing or swelling, reported unasked",
+  place: "During the call",
+  answer: "Yes",
+  effect: danger_effect,
+}
+
+pub fn observation_rows(slip: Slip) -> List<Row> {
+  var rows = slip.lines.map(row_for)
+  if slip.outcome == :emergency and rows.all(row => row.effect != danger_effect) {
+    rows.push(unasked_report)
+  }
+
+  rows
+}
+
+fn row_for(line: Line) -> Row {
+  Row {
+    subject: line.seen.question.subject,
+    place: line.seen.question.place.label,
+    answer: line.seen.answer.label,
+    effect: effect(line),
+  }
+}
+
+fn effect(line: Line) -> Text {
   if line.seen.question.is_safety_check() {
     return match line.seen.answer {
-      :yes => "Danger reported"
+      :yes => danger_effect
       :no => "None when asked"
       :cant_tell => "Not confirmed safe"
     }
