@@ -177,9 +177,9 @@ pub fn Call.answer(edit self, answer: Answer) {
     }
   }
 
-  claim if answer == :yes and (old self).step() is :ask(:first_check | :garage_check) {
-    @step() == :get_away
-  }
+  claim old @has_danger()
+    or (@step() == :get_away)
+      == (answer == :yes and (old self).step() is :ask(:first_check | :garage_check))
 
   // Doubt at the garage's entrance is met at once, so the call can't run out before it's said.
   claim if answer == :cant_tell and (old self).step() == :ask(:garage_check) {
@@ -203,9 +203,12 @@ pub fn Call.correct(edit self, question: Question, answer: Answer) {
       == if was.question == question { Observation { question, answer } } else { was }
   }
 
-  claim if answer == :yes and question.is_safety_check() and old @has_answered(question) {
-    @step() == :get_away
-  }
+  claim old @has_danger()
+    or (@step() == :get_away)
+      == (answer == :yes and question.is_safety_check() and old @has_answered(question))
+
+  // It doesn't end a call early, or bring up a question in one that was.
+  claim if old @is_cut_short { @step() is not :ask(_) } else { not @is_cut_short }
 
   if @has_danger() { return }
   position = @observations.find_where(seen => seen.question == question) else return
@@ -224,6 +227,7 @@ pub fn Call.can_go_back(self) -> Bool {
 // Resumes a call that was cut short, or else takes back the last answer.
 pub fn Call.go_back(edit self) {
   claim if old @has_danger() { identical(self, old self) }
+  claim @has_danger() == old @has_danger()
   claim old @has_danger() or not @is_cut_short
   claim if old @has_danger() or old @is_cut_short or old @observations.is_empty() {
     @observations == old @observations

@@ -19,6 +19,7 @@ pub fn fits(system: System, observations: [Observation]) -> Bool {
 
 pub fn remaining(observations: [Observation]) -> List<System> {
   claim every system: System { result.has(system) == fits(system, observations) }
+  claim result.is_empty() == every system: System { not fits(system, observations) }
 
   System.all.filter(system => fits(system, observations))
 }

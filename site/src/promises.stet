@@ -91,8 +91,9 @@ spec fn is_safety_in_doubt(call: Call) -> Bool {
     or not (call.has_answered(:first_check) or call.has_answered(:garage_check))
 }
 
+// When no type fits, some answer is wrong, and it may be the one that ruled out backup.
 spec fn could_have_backup(call: Call) -> Bool {
-  any system: System {
+  verdict(call.observations) == :none_fits or any system: System {
     system.backup != :no_backup and fits(system, call.observations)
   }
 }

@@ -25,6 +25,8 @@ pub fn Slip.of(call: Call) -> Slip {
   claim result.lines.map(line => line.seen) == call.observations
   claim result.is_cut_short == call.is_cut_short
   claim (result.outcome == :emergency) == call.has_danger()
+  claim (result.outcome == :conflicting) == (result.possible.is_empty() and not call.has_danger())
+  claim result.has_findings() == not (result.possible.is_empty() or call.has_danger())
   claim every system: System {
     result.possible.has(system) == fits(system, call.observations)
   }

@@ -87,6 +87,7 @@ pub const stays_live_note = "Circuits may stay live with the grid supply off."
 pub fn notes_for_van(slip: Slip) -> List<Text> {
   claim if slip.outcome == :emergency { result == [keep_away_note] }
   claim slip.outcome == :emergency or is_safety_confirmed(slip) or result.has(doubt_note)
+  claim if slip.outcome != :emergency and slip.possible.is_empty() { result.has(stays_live_note) }
   claim if slip.outcome != :emergency and slip.possible.any(system => system.backup != :no_backup) {
     result.has(stays_live_note)
   }
