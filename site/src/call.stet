@@ -42,6 +42,9 @@ pub fn Call.has_danger(self) -> Bool {
     or @observations.any(seen => seen.question.is_safety_check() and seen.answer == :yes)
 }
 
+// Whether the caller's latest answer to the garage's check was "Can't tell".
+pub spec fn Call.has_doubt(self) -> Bool { @has_said(:garage_check, :cant_tell) }
+
 fn Call.is_worth_asking(self, question: Question) -> Bool {
   not @has_answered(question) and is_useful(question, @observations)
 }
@@ -170,6 +173,12 @@ pub fn Call.answer(edit self, answer: Answer) {
   }
 
   claim @is_cut_short == old @is_cut_short
+  claim @has_doubt()
+    == if (old self).step() == :ask(:garage_check) {
+      answer == :cant_tell
+    } else {
+      old @has_doubt()
+    }
 
   claim if answer == :cant_tell {
     every system: System {
@@ -207,6 +216,10 @@ pub fn Call.correct(edit self, question: Question, answer: Answer) {
     or (@step() == :get_away)
       == (answer == :yes and question.is_safety_check() and old @has_answered(question))
 
+  spec is_rechecked =
+    question == :garage_check and old @has_answered(question) and not old @has_danger()
+  claim @has_doubt() == if is_rechecked { answer == :cant_tell } else { old @has_doubt() }
+
   // It doesn't end a call early, or bring up a question in one that was.
   claim if old @is_cut_short { @step() is not :ask(_) } else { not @is_cut_short }
 
@@ -228,6 +241,7 @@ pub fn Call.can_go_back(self) -> Bool {
 pub fn Call.go_back(edit self) {
   claim if old @has_danger() { identical(self, old self) }
   claim @has_danger() == old @has_danger()
+  claim @has_doubt() == old @has_doubt()
   claim old @has_danger() or not @is_cut_short
   claim if old @has_danger() or old @is_cut_short or old @observations.is_empty() {
     @observations == old @observations
@@ -244,6 +258,7 @@ pub fn Call.go_back(edit self) {
 pub fn Call.cut_short(edit self) {
   claim if old @has_danger() { identical(self, old self) }
   claim @observations == old @observations
+  claim @has_doubt() == old @has_doubt()
   claim old @has_danger() or @step() == :conclude(verdict(@observations))
   claim @is_cut_short == (old @is_cut_short or (old self).step() is :ask(_))
 
@@ -253,6 +268,7 @@ pub fn Call.cut_short(edit self) {
 pub fn Call.report_danger(edit self) {
   claim @step() == :get_away
   claim @observations == old @observations
+  claim @has_doubt() == old @has_doubt()
 
   @is_alarm_raised = true
 }

@@ -1,5 +1,7 @@
 import ./helpers { call_with }
 import ./signs { presence }
+import ./slip { Slip }
+import ./slip_wording { doubt_note, notes_for_van, observation_rows }
 
 fn asked(call: Call) -> List<Question> { call.observations.map(seen => seen.question) }
 
@@ -63,7 +65,7 @@ test "correcting a safety check to yes ends the call for good" {
   expect call.step() == :get_away
 }
 
-type Press = answer(Answer) | correct(row: u8, answer: Answer) | back | end
+type Press = answer(Answer) | correct(row: u8, answer: Answer) | recheck(is_safe: Bool) | back | end
 
 fn apply(edit call: Call, press: Press) {
   match press {
@@ -72,9 +74,14 @@ fn apply(edit call: Call, press: Press) {
       if call.observations.is_empty() { return }
       call.correct(asked(call)[Int(row) % call.observations.size], answer)
     }
+    :recheck(is_safe) => call.correct(:garage_check, if is_safe { :no } else { :cant_tell })
     :back => call.go_back()
     :end => call.cut_short()
   }
+}
+
+fn presses_for(answers: Str) -> List<Press> {
+  call_with(answers).observations.map(seen => Press.answer(seen.answer))
 }
 
 // Moves the caller as the card says to, if it does, and checks where that leaves them.
@@ -84,10 +91,29 @@ fn follow_card(call: Call, edit standing: Spot) {
 }
 
 test "a caller who moves only when told to is always in the right place" (presses: List<Press>) {
-  opening = call_with(each("", "nynnn", "n??????n?", "n????????")).observations
   var call = Call(), standing = Spot.anywhere
-  for press in opening.map(seen => Press.answer(seen.answer)) + presses {
+  for press in presses_for(each("", "nynnn", "n??????n?", "n????????")) + presses {
     apply(edit call, press)
     follow_card(call, edit standing)
+  }
+}
+
+test "the slip has a doubt just when that was the last word on the garage" (presses: List<Press>) {
+  var call = Call(), is_unsure = false
+  for press in presses_for(each("nyyyn?", "nynnnn", "n????????")) + presses {
+    apply(edit call, press)
+    if call.observations.first_where(seen => seen.question == :garage_check) is some(listed) {
+      is_unsure = listed.answer == :cant_tell
+    }
+
+    slip = Slip.of(call)
+    rows = observation_rows(slip).filter(row => row.subject == Question.garage_check.subject)
+    expect rows.size <= 1 and rows.any(row => row.answer == "Can't tell") == is_unsure
+    if is_unsure {
+      expect call.has_danger() or notes_for_van(slip).has(doubt_note)
+      expect not call.is_blank()
+    } else if call.observations.has(Observation { question: :first_check, answer: :no }) {
+      expect not notes_for_van(slip).has(doubt_note)
+    }
   }
 }

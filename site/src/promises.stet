@@ -87,7 +87,7 @@ pub proof fn the_van_is_warned(call: Call) {
 
 spec fn is_safety_in_doubt(call: Call) -> Bool {
   call.has_said(:first_check, :cant_tell)
-    or call.has_said(:garage_check, :cant_tell)
+    or call.has_doubt()
     or not (call.has_answered(:first_check) or call.has_answered(:garage_check))
 }
 
