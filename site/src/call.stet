@@ -4,6 +4,8 @@ import ./evidence { Observation, Verdict, could_narrow, fits, is_useful, verdict
 import ./questions { Answer, Directions, Place, Question, Spot, leads_to }
 import ./systems { System }
 
+pub const garage_doubt = Observation { question: :garage_check, answer: :cant_tell }
+
 pub type Call {
   pub readonly observations: List<Observation> = [],
   // The caller mentioned danger without being asked.
@@ -13,6 +15,8 @@ pub type Call {
   // Since the latest answer, a correction or a step back has changed where the caller has to be. So
   // the answers no longer show where they are.
   is_rerouted: Bool = false,
+  // A step back took away "Can't tell" at the garage's check, which hasn't been answered since.
+  pub readonly is_doubt_taken_back: Bool = false,
 }
   // No question has two answers.
   // allow(slow-guard): there are only fourteen questions, so a longer list repeats one early on.
@@ -21,6 +25,7 @@ pub type Call {
       @observations[earlier].question != @observations[later].question
     }
   }
+  claim if @is_doubt_taken_back { @observations.all(seen => seen.question != :garage_check) }
 
 pub Call is Json
 
@@ -43,7 +48,14 @@ pub fn Call.has_danger(self) -> Bool {
 }
 
 // Whether the caller's latest answer to the garage's check was "Can't tell".
-pub spec fn Call.has_doubt(self) -> Bool { @has_said(:garage_check, :cant_tell) }
+pub spec fn Call.has_doubt(self) -> Bool {
+  @has_said(:garage_check, :cant_tell) or @is_doubt_taken_back
+}
+
+// What the slip records: the answers so far, and then any doubt that has outlasted its answer.
+pub fn Call.on_record(self) -> List<Observation> {
+  if @is_doubt_taken_back { @observations + [garage_doubt] } else { @observations }
+}
 
 fn Call.is_worth_asking(self, question: Question) -> Bool {
   not @has_answered(question) and is_useful(question, @observations)
@@ -151,8 +163,7 @@ pub fn Call.directions(self) -> Directions? {
 
   :ask(next) = @step() else return none
   last = @observations.last() else return :welcome
-  is_garage_in_doubt =
-    @observations.has(Observation { question: :garage_check, answer: :cant_tell })
+  is_garage_in_doubt = @observations.has(garage_doubt)
   match (last.question.place, next.place) {
     (:start, :meter) => :to_meter
     (:garage, :meter) => :back_to_meter
@@ -198,6 +209,7 @@ pub fn Call.answer(edit self, answer: Answer) {
   :ask(question) = @step() else return
   @observations.push(Observation { question, answer })
   @is_rerouted = false
+  if question == :garage_check { @is_doubt_taken_back = false }
 }
 
 // Changes an earlier answer. The others stay, so that the caller needn't walk round again.
@@ -251,7 +263,13 @@ pub fn Call.go_back(edit self) {
 
   if not @can_go_back() { return }
   spot_before = @spot()
-  if @is_cut_short { @is_cut_short = false } else { _ = @observations.pop() }
+  if @is_cut_short {
+    @is_cut_short = false
+  } else {
+    taken_back = @observations.pop()
+    if taken_back == garage_doubt { @is_doubt_taken_back = true }
+  }
+
   if @spot() != spot_before { @is_rerouted = true }
 }
 

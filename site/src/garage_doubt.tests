@@ -28,3 +28,34 @@ test "a doubt that Back took off the answers is still on the slip, even after a 
     "- At the garage: {check} (can't tell). Not confirmed safe.\n\nFOR THE VAN\n- {warning}\n"
   )
 }
+
+test "a No, when the check is asked again, ends the doubt" {
+  tab = open_call("nynnn?")
+  tab.click("Back")
+  give(tab, "nn")
+  expect tab.has_text(css(".headline"), "Type A1:")
+  expect tab.count(css(".observations td", text: check)) == 1
+  expect tab.texts(css(".observations tr:nth-child(6) td"))
+    == [check, "At the garage", "No", "None when asked"]
+  expect tab.texts(css(".notes li")) == ["Bring the hybrid inverter kit and the DC string tester."]
+}
+
+test "a new call clears a doubt, even when no answer is left" {
+  tab = open_call("nynnn?")
+  for _ in 0..6 { tab.click("Back") }
+  tab.click("New call")
+  tab.click("Clear and start")
+  give(tab, "nny")
+  expect tab.has_text(css(".headline"), "Type C3:")
+  expect tab.count(css(".observations tbody tr")) == 3 and not tab.is_visible(warning)
+}
+
+test "an emergency's slip keeps the doubt's row, but only tells the van to keep away" {
+  tab = open_call("nynnn?")
+  tab.click("Back")
+  tab.press("!")
+  expect tab.texts(css(".observations td:last-child"))[5..]
+    == ["Not confirmed safe", "Danger reported"]
+  expect tab.texts(css(".notes li"))
+    == ["Don't attend until emergency services have cleared the site."]
+}

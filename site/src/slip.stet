@@ -1,5 +1,5 @@
 // What the inspection slip finds, apart from how it's laid out.
-import ./call { Call }
+import ./call { Call, garage_doubt }
 import ./evidence { Observation, fits, remaining, verdict }
 import ./systems { Arrangement, Backup, System }
 
@@ -21,8 +21,14 @@ pub type Slip {
 }
 
 pub fn Slip.of(call: Call) -> Slip {
-  claim result.lines == lines_for(call.observations)
-  claim result.lines.map(line => line.seen) == call.observations
+  claim result.lines == lines_for(call.on_record())
+  claim result.lines.map(line => line.seen)
+    == if call.has_doubt() and not call.has_answered(:garage_check) {
+      call.observations + [garage_doubt]
+    } else {
+      call.observations
+    }
+
   claim result.is_cut_short == call.is_cut_short
   claim (result.outcome == :emergency) == call.has_danger()
   claim (result.outcome == :conflicting) == (result.possible.is_empty() and not call.has_danger())
@@ -47,7 +53,7 @@ pub fn Slip.of(call: Call) -> Slip {
   Slip {
     outcome,
     possible: remaining(call.observations),
-    lines: lines_for(call.observations),
+    lines: lines_for(call.on_record()),
     is_cut_short: call.is_cut_short,
   }
 }
