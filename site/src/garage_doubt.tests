@@ -1,6 +1,6 @@
 // What the page does when a caller can't tell whether the garage is safe.
 import test_tabs { BrowserTab, css }
-import ./helpers { give, open_call }
+import ./helpers { give, open_call, question_on }
 
 with test_tabs
 
@@ -8,6 +8,8 @@ const check = "Smoke, hissing or swelling in the garage"
 
 const warning =
   "The caller didn't rule out smoke, hissing or swelling. Check from a distance first."
+
+const come_out = "To be safe, please come out of the garage now, and stay out."
 
 fn copied_text(tab: BrowserTab) -> Text {
   tab.click("Copy as text")
@@ -58,4 +60,23 @@ test "an emergency's slip keeps the doubt's row, but only tells the van to keep 
     == ["Not confirmed safe", "Danger reported"]
   expect tab.texts(css(".notes li"))
     == ["Don't attend until emergency services have cleared the site."]
+}
+
+test "a caller who grows unsure in the garage is told to come out, though the slip is showing" {
+  tab = open_call("nynnnnn")
+  tab.click("{check}: Can't tell")
+  expect tab.is_visible(come_out) and tab.is_visible(warning)
+  expect tab.has_text(css(".headline"), "Type A1:") and not copied_text(tab).contains("come out")
+  tab.click("{check}: No")
+  expect not tab.is_visible(come_out) and not tab.is_visible(warning)
+}
+
+test "on a card, the words to come out replace those to stay out, until the next answer" {
+  tab = open_call("nynnnn")
+  tab.click("{check}: Can't tell")
+  expect question_on(tab).contains("BACKUP") and tab.texts(css(".directions q")) == [come_out]
+  give(tab, "?")
+  expect question_on(tab).contains("ESSENTIAL LOADS")
+  expect tab.texts(css(".directions q"))
+    == ["To be safe, stay out of the garage. Just tell me what you can see from there."]
 }
