@@ -117,3 +117,28 @@ test "the slip has a doubt just when that was the last word on the garage" (pres
     }
   }
 }
+
+// This goes by the words alone, and "stay out" doesn't move a caller who's already in.
+fn is_inside_after(words: Str, was_inside: Bool) -> Bool {
+  if words.contains("go in now") or words.contains("into the garage") { return true }
+  was_inside and not ["come out", "meter", "the entrance"].any(way_out => words.contains(way_out))
+}
+
+test "a caller is called out of a garage that's in doubt, if they're in it" (presses: List<Press>) {
+  var call = Call(), is_inside = false, is_due_out = false
+  for press in presses_for(each("nynnnnn", "nynnn?n", "nynnnn", "n??????n?")) + presses {
+    before = copy call
+    apply(edit call, press)
+    is_in_doubt = call.on_record().has(garage_doubt) and not call.has_danger()
+    if not is_in_doubt or press == :back or call.observations.size > before.observations.size {
+      is_due_out = false
+    }
+
+    if is_in_doubt and is_inside { is_due_out = true }
+
+    said: List<Directions> = if call.directions() is some(given) { [given] } else { [] }
+    for given in said { is_inside = is_inside_after(given.words, is_inside) }
+    expect not (is_in_doubt and is_inside)
+    expect said.any(given => given.words.contains("come out")) == is_due_out
+  }
+}
