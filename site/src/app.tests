@@ -41,10 +41,10 @@ test "they're still asked to stay out after a correction has sent them back to t
   expect tab.has_text(css(".directions"), "walk back")
 }
 
-test "they're asked to stay out once their No at the garage is changed to Can't tell" {
+test "they're asked to come out once their No at the garage is changed to Can't tell" {
   tab = open_call(each("nynnnn", "nynnnn?"))
   tab.click("Smoke, hissing or swelling in the garage: Can't tell")
-  expect tab.has_text(css(".directions"), "stay out of the garage")
+  expect tab.has_text(css(".directions"), "come out of the garage now, and stay out")
 }
 
 test "a caller who found the garage safe is invited in again after going back to the meter" {

@@ -17,6 +17,10 @@ pub type Call {
   is_rerouted: Bool = false,
   // A step back took away "Can't tell" at the garage's check, which hasn't been answered since.
   pub readonly is_doubt_taken_back: Bool = false,
+  // The latest directions that were shown, which the caller is taken to have followed.
+  last_directions: Directions? = none,
+  // The garage came into doubt with the caller inside, and the words to come out haven't gone yet.
+  is_called_out: Bool = false,
 }
   // No question has two answers.
   // allow(slow-guard): there are only fourteen questions, so a longer list repeats one early on.
@@ -26,6 +30,7 @@ pub type Call {
     }
   }
   claim if @is_doubt_taken_back { @observations.all(seen => seen.question != :garage_check) }
+  claim if @is_called_out { @observations.has(garage_doubt) }
 
 pub Call is Json
 
@@ -33,7 +38,9 @@ pub type Step = ask(Question) | conclude(Verdict) | get_away
 
 pub fn Call.new() -> Call { Call {} }
 
-pub fn Call.is_blank(self) -> Bool { self == Call { is_rerouted: @is_rerouted } }
+pub fn Call.is_blank(self) -> Bool {
+  @on_record().is_empty() and not @is_alarm_raised and not @is_cut_short
+}
 
 pub fn Call.has_answered(self, question: Question) -> Bool {
   @observations.any(seen => seen.question == question)
@@ -135,17 +142,43 @@ fn Call.spot(self) -> Spot {
   if @observations.last() is some(last) { @spot_for(last.question) } else { :anywhere }
 }
 
-// What to say before the question that's being asked.
-pub fn Call.directions(self) -> Directions? {
+// Whether the last directions put the caller in the garage. An older save doesn't have them, so its
+// answers decide, and if they can't, the caller counts as inside.
+fn Call.is_inside(self) -> Bool {
+  if @last_directions is some(given) { return leads_to(given) == :in_garage }
+  @spot() == :in_garage or (@is_rerouted and @step() is not :ask(_))
+}
+
+// All that the caller has to be told now, whether a question or the slip is showing.
+pub fn Call.to_say(self) -> List<Directions> {
+  claim result.has(:come_out) == (@is_called_out and not @has_danger())
+  claim if result.has(:come_out) { result.first() == :come_out and not result.has(:stay_out) }
+  claim every given: Directions {
+    given == :come_out or result.has(given) == (@directions() == given)
+  }
+
+  var said = List<Directions>()
+  if @is_called_out and not @has_danger() { said.push(:come_out) }
+  if @directions() is some(given) and given != :come_out { said.push(given) }
+  said
+}
+
+// The directions that go with the question that's being asked.
+fn Call.directions(self) -> Directions? {
   // A caller who can't tell whether the garage is safe is asked to stay out before each question
   // there, and nobody else is.
-  claim (result == :stay_out or result == :back_but_stay_out)
+  claim (result is some(:stay_out | :back_but_stay_out | :come_out))
     == (@is_asking_at(:garage) and @has_said(:garage_check, :cant_tell))
+
+  claim if result == :come_out { @is_called_out }
 
   // Nobody is invited in without having said that there's no danger there.
   claim if result is some(:step_in | :back_in) {
     @has_said(:garage_check, :no) and not @has_danger()
   }
+
+  // The garage's check is always asked at the entrance, so only a correction finds anyone inside.
+  claim (result == :to_garage) == (@step() == :ask(:garage_check))
 
   // A caller who follows a direction ends up where they can answer the question.
   claim if result is some(given) and @step() is :ask(asked) { leads_to(given) == @spot_for(asked) }
@@ -156,6 +189,7 @@ pub fn Call.directions(self) -> Directions? {
       :start => if @is_asking_at(:meter) { result == :to_meter }
       :meter => if @is_asking_at(:garage) {
         result is some(:to_garage | :back_in | :back_but_stay_out)
+          or (result == :come_out and @last_directions == :come_out)
       }
       :garage => if @is_asking_at(:meter) { result == :back_to_meter }
     }
@@ -169,11 +203,18 @@ pub fn Call.directions(self) -> Directions? {
     (:garage, :meter) => :back_to_meter
     (:meter, :meter) if @is_rerouted => :back_to_meter
     (_, :garage) if next == :garage_check => :to_garage
+    (_, :garage) if @is_called_out and @last_directions == :come_out => :come_out
     (:meter, :garage) => if is_garage_in_doubt { :back_but_stay_out } else { :back_in }
-    (_, :garage) if is_garage_in_doubt => :stay_out
+    (_, :garage) if is_garage_in_doubt => if @is_called_out { :come_out } else { :stay_out }
     (_, :garage) if last.question == :garage_check or @is_rerouted => :step_in
     else => none
   }
+}
+
+fn Call.note_directions(edit self) {
+  claim @directions() == old @directions()
+
+  if @directions() is some(given) { @last_directions = given }
 }
 
 // Answers the question that's being asked, if there is one.
@@ -206,10 +247,23 @@ pub fn Call.answer(edit self, answer: Answer) {
     @directions() == :stay_out
   }
 
+  claim if (old self).step() is :ask(_) {
+    not @is_called_out and @last_directions == (@directions() else old @last_directions)
+  }
+
   :ask(question) = @step() else return
   @observations.push(Observation { question, answer })
   @is_rerouted = false
   if question == :garage_check { @is_doubt_taken_back = false }
+  @is_called_out = false
+  @note_directions()
+
+  // The garage's check rules nothing out, so the sign that it was asked for is still needed.
+  prove question != :garage_check or every sign: Question {
+    could_narrow(sign, @observations) == could_narrow(sign, old @observations)
+  }
+
+  prove question != :garage_check or @needs_garage()
 }
 
 // Changes an earlier answer. The others stay, so that the caller needn't walk round again.
@@ -232,17 +286,40 @@ pub fn Call.correct(edit self, question: Question, answer: Answer) {
     question == :garage_check and old @has_answered(question) and not old @has_danger()
   claim @has_doubt() == if is_rechecked { answer == :cant_tell } else { old @has_doubt() }
 
+  // A caller who's inside when the garage comes into doubt is told to come out, and one who's
+  // outside isn't. No other correction brings those words, and only another answer to that check
+  // ends them.
+  spec is_new_doubt = is_rechecked and answer == :cant_tell and not old @has_doubt()
+  claim if is_new_doubt and old @last_directions is some(given) {
+    @to_say().has(:come_out) == (given is :step_in | :back_in)
+  }
+
+  claim is_new_doubt or @is_called_out == (old @is_called_out and @has_doubt())
+  claim if old @has_answered(question) and not old @has_danger() {
+    if is_new_doubt and @is_called_out {
+      not @is_inside()
+    } else {
+      @last_directions == (@directions() else old @last_directions)
+    }
+  }
+
   // It doesn't end a call early, or bring up a question in one that was.
   claim if old @is_cut_short { @step() is not :ask(_) } else { not @is_cut_short }
 
   if @has_danger() { return }
   position = @observations.find_where(seen => seen.question == question) else return
   spot_before = @spot()
+  if question == :garage_check and answer != @observations[position].answer {
+    @is_called_out = answer == :cant_tell and @is_inside()
+    if @is_called_out { @last_directions = :come_out }
+  }
+
   @observations[position].answer = answer
   if @spot() != spot_before { @is_rerouted = true }
 
   // The correction may have settled a call that was cut short, which leaves nothing to resume.
   if @next_question() is none { @is_cut_short = false }
+  @note_directions()
 }
 
 pub fn Call.can_go_back(self) -> Bool {
@@ -261,8 +338,13 @@ pub fn Call.go_back(edit self) {
     @observations == (old @observations)[..old @observations.size - 1]
   }
 
+  claim if old @can_go_back() {
+    not @is_called_out and @last_directions == (@directions() else old @last_directions)
+  }
+
   if not @can_go_back() { return }
   spot_before = @spot()
+  @is_called_out = false
   if @is_cut_short {
     @is_cut_short = false
   } else {
@@ -271,12 +353,14 @@ pub fn Call.go_back(edit self) {
   }
 
   if @spot() != spot_before { @is_rerouted = true }
+  @note_directions()
 }
 
 pub fn Call.cut_short(edit self) {
   claim if old @has_danger() { identical(self, old self) }
   claim @observations == old @observations
   claim @has_doubt() == old @has_doubt()
+  claim @is_called_out == old @is_called_out and @last_directions == old @last_directions
   claim old @has_danger() or @step() == :conclude(verdict(@observations))
   claim @is_cut_short == (old @is_cut_short or (old self).step() is :ask(_))
 

@@ -86,7 +86,7 @@ fn presses_for(answers: Str) -> List<Press> {
 
 // Moves the caller as the card says to, if it does, and checks where that leaves them.
 fn follow_card(call: Call, edit standing: Spot) {
-  if call.directions() is some(given) { standing = leads_to(given) }
+  for given in call.to_say() { standing = leads_to(given) }
   if call.step() is :ask(question) { expect standing == call.spot_for(question) }
 }
 
@@ -136,7 +136,7 @@ test "a caller is called out of a garage that's in doubt, if they're in it" (pre
 
     if is_in_doubt and is_inside { is_due_out = true }
 
-    said: List<Directions> = if call.directions() is some(given) { [given] } else { [] }
+    said = call.to_say()
     for given in said { is_inside = is_inside_after(given.words, is_inside) }
     expect not (is_in_doubt and is_inside)
     expect said.any(given => given.words.contains("come out")) == is_due_out

@@ -11,6 +11,8 @@ const warning =
 
 const come_out = "To be safe, please come out of the garage now, and stay out."
 
+fn said_on(tab: BrowserTab) -> List<Text> { tab.texts(css(".directions q")) }
+
 fn copied_text(tab: BrowserTab) -> Text {
   tab.click("Copy as text")
   tab.copied() else panic("nothing was copied")
@@ -74,9 +76,61 @@ test "a caller who grows unsure in the garage is told to come out, though the sl
 test "on a card, the words to come out replace those to stay out, until the next answer" {
   tab = open_call("nynnnn")
   tab.click("{check}: Can't tell")
-  expect question_on(tab).contains("BACKUP") and tab.texts(css(".directions q")) == [come_out]
+  expect question_on(tab).contains("BACKUP") and said_on(tab) == [come_out]
   give(tab, "?")
   expect question_on(tab).contains("ESSENTIAL LOADS")
-  expect tab.texts(css(".directions q"))
+  expect said_on(tab)
     == ["To be safe, stay out of the garage. Just tell me what you can see from there."]
+}
+
+test "the words outlast an early end and a reload, and go at Back, an emergency or a No" {
+  tab = open_call("nynnnn")
+  clicks = ["End the call here", "{check}: Can't tell"]
+  for at in each([0, 1], [1, 0]) { tab.click(clicks[at]) }
+  tab.press("n")  // There's no question, so this isn't an answer.
+  tab.reload()
+  expect said_on(tab) == [come_out] and tab.is_visible(css(".slip"))
+  tab.click(
+    each("Resume the call", css(".alarm"), "Smoke, hissing or swelling: Yes", "{check}: No")
+  )
+  expect not tab.is_visible(come_out)
+}
+
+test "a caller who never went in, or has come out, isn't told to come out" {
+  tab = open_call(each("nynnn?n", "nynnnnn"))
+  for answer in ["Can't tell", "No", "Can't tell"] { tab.click("{check}: {answer}") }
+  expect said_on(tab) == [] and tab.is_visible(warning)
+}
+
+test "a caller who's needed at the meter is told to come out only if the doubt came first" {
+  to_meter = "That changes things. Could you go back to the meter for a moment?"
+  tab = open_call("nynnnn")
+  tab.click("{check}: Can't tell")
+  tab.click("Gray box marked BATTERY: Yes")
+  expect said_on(tab) == ["{come_out} {to_meter}"]
+  for answer in ["No", "Can't tell"] { tab.click("{check}: {answer}") }
+  expect said_on(tab) == [to_meter]
+}
+
+test "a caller who was invited back in is called out, and told to walk back only from the meter" {
+  tab = open_call("nynnnn")
+  tab.click("Gray box marked BATTERY: Yes")
+  give(tab, "n")
+  tab.click("{check}: Can't tell")
+  expect said_on(tab) == [come_out]
+  for answer in ["Can't tell", "Yes"] { tab.click("Red SOLAR label: {answer}") }
+  expect said_on(tab)
+    == ["{come_out} Please walk back, but stay out of the garage. Just look from the entrance."]
+}
+
+test "a caller is called out in a call that was saved before directions were kept" {
+  tab = open_call("nynnnnn")
+  saved = tab.stored(:tab, "call") else panic("nothing was saved")
+  (answers, some(rest)) = saved.cut(']') else panic("there's no list of answers")
+  (_, some(papers)) = rest.cut('}') else panic("the call doesn't end")
+  old_fields = `],"is_alarm_raised":false,"is_cut_short":false,"is_rerouted":false}`
+  tab.store(:tab, "call", "{answers}{old_fields}{papers}")
+  tab.reload()
+  tab.click("{check}: Can't tell")
+  expect said_on(tab) == [come_out] and tab.has_text(css(".headline"), "Type A1:")
 }

@@ -49,6 +49,24 @@ test "the direction to stay out comes into view when the garage's check is corre
   expect is_in_window(tab, ".directions", 760)
 }
 
+test "the words to come out are brought into view above the slip, and aren't printed" {
+  set_time_limit(120s)
+  (width, height) = each((390, 760), (1280, 500))
+  tab = open_call("nynnnnn")
+  tab.resize(width, height)
+  tab.scroll_by(css(".top-bar"), 0.0, 2000.0)
+  tab.click("Smoke, hissing or swelling in the garage: Can't tell")
+  words = tab.bounding_box(css(".directions"))
+  expect is_in_window(tab, ".directions", height)
+  expect words.y + words.height <= tab.bounding_box(css(".slip")).y
+  for bar in [".top-bar", ".possibilities"] {
+    expect not words.overlaps(tab.bounding_box(css(bar)))
+  }
+
+  tab.set_printing(true)
+  expect tab.is_visible(css(".slip")) and not tab.is_visible(css(".directions"))
+}
+
 test "whichever answer is corrected, any new words to read aloud come into view" {
   set_time_limit(120s)
   tab = open_call("nyn?y?n?")

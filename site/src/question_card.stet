@@ -7,10 +7,12 @@ import ./keys { KeyHint }
 import ./questions { Answer, Question, hint, wording }
 
 pub view QuestionCard(question: Question) {
+  live say_first = desk.current.to_say().map(directions => directions.words).join(" ")
+
   <section class="panel question" class.safety={question.is_safety_check()} aria-label="Question">
     <div aria-live="polite">
-      if desk.current.directions() is some(directions) {
-        <p class="directions"><b class="eyebrow">"Say first"</b><q>{directions.words}</q></p>
+      if not @say_first.is_empty() {
+        <p class="directions"><b class="eyebrow">"Say first"</b><q>{@say_first}</q></p>
       } else {
         <p class="staying">"The caller should still be {question.place.label.lower_ascii()}."</p>
       }

@@ -19,7 +19,8 @@ const labels: List<Str> = [
 
 fn expect_only_the_script(tab: BrowserTab, call: Call) {
   :ask(question) = call.step() else panic("the call has run out of questions")
-  directions: List<Text> = if call.directions() is some(given) { [given.words] } else { [] }
+  words = call.to_say().map(given => given.words).join(" ")
+  directions: List<Text> = if words.is_empty() { [] } else { [words] }
   expect tab.texts(css(".question q, .question h2"))
     == directions + [wording(question), hint(question)]
 

@@ -9,7 +9,7 @@ pub table Place | label: Str {
   garage        | "At the garage"
 }
 
-// What's said before a question, when the caller has to move or take care.
+// What's said before a question or the slip, when the caller has to move or take care.
 pub table Directions | words: Str {
   welcome            | "You'll only need your eyes, and it's fine to say that you can't tell."
   to_meter           | "Please walk out to your electric meter, and tell me when you're there."
@@ -19,6 +19,7 @@ pub table Directions | words: Str {
   back_in            | "Please walk back into the garage, and stand a few steps from the equipment."
   stay_out           | "To be safe, stay out of the garage. Just tell me what you can see from there."
   back_but_stay_out  | "Please walk back, but stay out of the garage. Just look from the entrance."
+  come_out           | "To be safe, please come out of the garage now, and stay out."
 }
 
 // Where a caller can stand. The garage has two spots, since nobody goes in until it's found safe.
@@ -28,6 +29,7 @@ pub table leads_to(directions: Directions) -> Spot {
   :welcome                                      => :anywhere
   :to_meter or :back_to_meter                   => :by_meter
   :to_garage or :stay_out or :back_but_stay_out => :at_entrance
+  :come_out                                     => :at_entrance
   :step_in or :back_in                          => :in_garage
 }
 

@@ -26,7 +26,7 @@ test "words that would put a hand on the equipment are caught" {
 // The list above can't hold every way to say "open it", so the script also keeps to known words.
 // These are all that a caller is asked to do, and none of them takes a hand.
 const caller_actions =
-  "answer counting go look notice noticed read say see stand stay stop tell walk"
+  "answer come counting go look notice noticed read say see stand stay stop tell walk"
 
 // These have words that could put a hand on the equipment, which are allowed nowhere else.
 const careful_phrases: List<Str> = [

@@ -21,6 +21,11 @@ action copy_slip() {
 pub view Result() {
   live slip = Slip.of(desk.current)
 
+  for directions in desk.current.to_say() {
+    <p class="directions screen-only" role="alert">
+      <b class="eyebrow">"Read aloud now"</b><q>{directions.words}</q>
+    </p>
+  }
   <div class="row tools screen-only">
     if desk.current.can_go_back() {
       <button class="ghost" on.click={desk.go_back()}>

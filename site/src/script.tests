@@ -58,6 +58,7 @@ const reviewed_directions = """
   back_in: Please walk back into the garage, and stand a few steps from the equipment.
   stay_out: To be safe, stay out of the garage. Just tell me what you can see from there.
   back_but_stay_out: Please walk back, but stay out of the garage. Just look from the entrance.
+  come_out: To be safe, please come out of the garage now, and stay out.
   """
 
 test "every question and hint is worded as it was when it was reviewed" {
