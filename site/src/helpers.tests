@@ -1,4 +1,4 @@
-import test_tabs { BrowserTab, css, open_tab }
+import test_tabs { BrowserTab, css, open_tab, wait }
 import ./call { Call }
 import ./questions { Answer }
 
@@ -15,8 +15,12 @@ pub fn call_with(answers: Str) -> Call {
   call
 }
 
+// Each answer is followed by the time that it takes to read the next question.
 pub fn give(tab: BrowserTab, answers: Str) {
-  for letter in answers.bytes { tab.click(css(".answers b", text: answer_for(letter).label)) }
+  for letter in answers.bytes {
+    tab.click(css(".answers b", text: answer_for(letter).label))
+    wait(2s)
+  }
 }
 
 pub fn open_call(answers: Str) -> BrowserTab {
