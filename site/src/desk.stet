@@ -4,6 +4,7 @@ import storage
 import ./call { Call }
 import ./evidence { remaining }
 import ./paperwork { Blank, Paperwork }
+import ./pause { Pause }
 import ./questions { Answer, Question }
 
 data Ticket { call: Call, papers: Paperwork }
@@ -26,6 +27,9 @@ pub live is_clear = @current.is_blank() and @papers.is_blank()
 // The advice is brought into view at every alarm, even one that leaves the call as it was.
 pub var alarm_count = 0
 
+// This isn't saved, so there's no wait after a reload.
+pub var check_pause: Pause? = none
+
 // A call is timed from its first answer, since the page may have been open all morning.
 fn change_call(change: pure fn(edit Call)) {
   now = Clock.now()
@@ -33,9 +37,16 @@ fn change_call(change: pure fn(edit Call)) {
     if saved.call.is_blank() { saved.papers.began_at = now }
     change(edit saved.call)
   })
+
+  if @step != :ask(:garage_check) { @check_pause = none }
 }
 
-pub fn answer(given: Answer) { change_call(call => call.answer(given)) }
+pub fn answer(given: Answer) {
+  now = Clock.monotonic()
+  if edit @check_pause is some(paused) and not paused.admit(given, now) { return }
+  change_call(call => call.answer(given))
+  @check_pause = Pause.after_answer(@step, now)
+}
 
 pub fn correct(question: Question, given: Answer) {
   change_call(call => call.correct(question, given))
@@ -54,4 +65,7 @@ pub fn fill_in(blank: Blank, text: Str) {
   @ticket.change(saved => saved.papers.entries[blank] = text)
 }
 
-pub fn clear() { @ticket.set(Ticket.blank()) }
+pub fn clear() {
+  @ticket.set(Ticket.blank())
+  @check_pause = none
+}

@@ -16,6 +16,72 @@ test "two quick presses of N don't answer the garage's check" {
   expect shows_check(tab)
 }
 
+fn bring_up_check() -> BrowserTab {
+  tab = open_call("nynn")
+  tab.press("n")
+  tab
+}
+
+test "No and Can't tell are refused for a second, which a refusal doesn't restart" {
+  tab = bring_up_check()
+  (no, unsure) = each((Move.no_key, Move.unsure_key), (Move.no_click, Move.unsure_click))
+  wait(300ms)
+  make(tab, no)
+  wait(500ms)
+  make(tab, unsure)
+  wait(300ms)
+  expect shows_check(tab) and tab.is_visible(reminder) and answer_count(tab) == 5
+  make(tab, no)
+  expect tab.has_text(css(".question"), "You can go in now") and not tab.is_visible(reminder)
+}
+
+test "Yes and the alarm work at once, and the next call has no wait" {
+  tab = bring_up_check()
+  wait(300ms)
+  tab.press(each("y", "!"))
+  expect tab.is_visible("Get away from the battery now.")
+  tab.click("New call")
+  tab.click("Clear and start")
+  for pressed in ["n", "n", "y"] { tab.press(pressed) }
+  expect tab.is_visible("Type C3: Solo Island")
+}
+
+test "there's no wait when Back, a correction or a reload brings up the check" {
+  tab = bring_up_check()
+  ways_back: List<List<Move>> = [[:end, :back], [:correct(true), :correct(false)], [:reload]]
+  for move in ways_back[each(0..3)] { make(tab, move) }
+  tab.press("n")
+  expect tab.has_text(css(".question"), "You can go in now")
+}
+
+test "a call that's cleared during the second leaves no wait or reminder behind" {
+  tab = bring_up_check()
+  tab.press("n")
+  tab.click("New call")
+  tab.click("Clear and start")
+  expect not tab.is_visible(reminder)
+  tab.press("n")
+  expect answer_count(tab) == 1
+}
+
+test "the second click on Yes reports danger, if the first brought up the check" {
+  tab = open_call("nynny")
+  tab.double_click(css(".answer-yes"))
+  expect tab.is_visible("Get away from the battery now.")
+}
+
+test "the second click on No gets the reminder, which moves no button" {
+  set_time_limit(120s)
+  (width, height) = each((390, 760), (1280, 720))
+  tab = open_call("nynn")
+  tab.resize(width, height)
+  tab.double_click(css(".answer-no"))
+  expect shows_check(tab) and tab.is_visible(reminder)
+  buttons = tab.bounding_box(css(".answers"))
+  tab.reload()
+  expect not tab.is_visible(reminder) and tab.bounding_box(css(".answers")).y == buttons.y
+}
+
 type Move = no_key | no_click | unsure_key | unsure_click | back | end | reload | correct(Bool)
 
 table Gap | time: Duration {

@@ -18,6 +18,9 @@ q { font-family: var(--font-spoken) }
 
 .script { padding: 18px 28px 14px }
 .safety .script .eyebrow { color: light-dark(var(--alarm), #fca5a5) }
+/* The reminder takes the eyebrow's place and its height, so that no button moves. */
+.script .eyebrow { line-height: 1.125rem }
+.safety .script .reminder { width: fit-content; padding-inline: 4px; border-radius: 2px; outline: 2px solid var(--alarm); background: var(--alarm); color: #fff; font-size: 1rem; letter-spacing: 0; text-transform: none }
 h2 { min-height: 2lh; margin: 6px 0 0; font: 600 1.9rem/1.18 var(--font-spoken); letter-spacing: -.01em; text-wrap: pretty }
 
 figure { display: grid; grid-template-columns: minmax(0, 5fr) minmax(0, 3fr); gap: 22px; margin: 0; padding: 0 28px }

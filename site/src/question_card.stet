@@ -17,10 +17,14 @@ pub view QuestionCard(question: Question) {
         <p class="staying">"The caller should still be {question.place.label.lower_ascii()}."</p>
       }
       <div class="script">
-        <p class="eyebrow">
-          if question.is_safety_check() { "Safety check" } else { {question.place.label} }
-          " · Read aloud"
-        </p>
+        if desk.check_pause is some(pause) and pause.has_refused {
+          <p class="eyebrow reminder">"Read this check aloud first"</p>
+        } else {
+          <p class="eyebrow">
+            if question.is_safety_check() { "Safety check" } else { {question.place.label} }
+            " · Read aloud"
+          </p>
+        }
         <h2>{wording(question)}</h2>
       </div>
     </div>
@@ -51,13 +55,16 @@ pub view QuestionCard(question: Question) {
 }
 
 // After the first of several quick clicks, the rest would answer questions that nobody has read.
-// A button that's pressed from the keyboard has a count of 0.
-fn is_an_answer(click: PointerEvent) -> Bool { click.click_count <= 1 }
+// Where there's a pause, that decides instead, so that it can take a Yes at once and say why it
+// refuses a No. A button that's pressed from the keyboard has a count of 0.
+fn is_an_answer(click: PointerEvent, has_pause: Bool) -> Bool {
+  has_pause or click.click_count <= 1
+}
 
 view AnswerButton(choice: Observation) {
   <button
     class="answer-{choice.answer.name}"
-    on.click={if is_an_answer(event) { desk.answer(choice.answer) }}
+    on.click={if is_an_answer(event, desk.check_pause is not none) { desk.answer(choice.answer) }}
   >
     <b>{choice.answer.label}</b>
     <small>{effect_of(choice)}</small>
