@@ -3,13 +3,14 @@ import ./helpers { open_call, question_on }
 
 with test_tabs
 
-type Control = red_button | alarm_key
+type Control = red_button | alarm_key | function_key
 
 // A click needs exactly one match, so this also fails if a second red button shows behind a dialog.
 fn raise_alarm(tab: BrowserTab, control: Control) {
   match control {
     :red_button => tab.click(css(".alarm"))
     :alarm_key => tab.press("!")
+    :function_key => tab.press("f2")
   }
 }
 
@@ -40,7 +41,7 @@ test "the alarm works while a new call is being confirmed, and the answers are k
 test "the alarm's key takes the dialog away from the advice, even if the last call was an emergency" {
   tab = open_call("y")
   tab.click("New call")
-  raise_alarm(tab, :alarm_key)
+  raise_alarm(tab, each(Control.alarm_key, Control.function_key))
   expect shows_only_advice(tab)
 }
 
@@ -67,7 +68,7 @@ test "the alarm's key works after a click on a dialog's text has taken the focus
   tab.click(each(css(".tile", text: "B2"), css("button", text: "New call")))
   tab.point_at(css("dialog h2"), 5.0, 5.0)  // This moves the test to a real browser.
   tab.click(css("dialog h2"))
-  tab.press("!")
+  tab.press(each("!", "f2"))
   expect shows_only_advice(tab)
 }
 
@@ -87,10 +88,19 @@ test "the alarm works whichever control was used last, even one that has since g
   expect shows_only_advice(tab)
 }
 
-test "in one of the slip's blanks the alarm's key is only typed, but the red button works" {
+test "in one of the slip's blanks `!` is only typed, but the red button works" {
   tab = open_call("nny")
   tab.press_in("Caller", "!")
   expect tab.is_visible("Type C3: Solo Island")
   raise_alarm(tab, :red_button)
   expect shows_only_advice(tab)
+}
+
+test "F2 works in each of the slip's blanks, and keeps what was typed" {
+  blank = each("Caller", "Address", "Taken by")
+  tab = open_call("nny")
+  tab.type(blank, "12 Elm Street!")
+  expect tab.is_visible("Type C3: Solo Island") and tab.is_focused(blank)
+  raise_alarm(tab, :function_key)
+  expect shows_only_advice(tab) and tab.value(blank) == "12 Elm Street!"
 }

@@ -41,7 +41,7 @@ aside { position: sticky; top: 66px; grid-template-rows: auto minmax(0, 1fr); ma
   aside { display: contents }
 }
 
-@media screen and (max-width: 760px) {
+@media screen and (max-width: 795px) {
   hgroup p { display: none }
 }
 

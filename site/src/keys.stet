@@ -12,6 +12,8 @@ const commands: List<Command<Shortcut>> = [
   Command { id: :answer(:cant_tell), label: "Can't tell", keys: "c" },
   Command { id: :go_back, label: "Back", keys: "backspace" },
   Command { id: :alarm, label: "Smoke, hissing or swelling", keys: "!" },
+  // Unlike "!", a function key is heard in the slip's blanks too.
+  Command { id: :alarm, label: "Smoke, hissing or swelling", keys: "f2" },
 ]
 
 var listener = shortcuts.Listener()
@@ -34,7 +36,7 @@ pub fn press_in_dialog(event: KeyEvent) {
 }
 
 pub view KeyHint(shortcut: Shortcut) {
-  command = commands.first_where(it => it.id == shortcut) else return
-
-  <span class="key-hint" aria-hidden="true"><shortcuts.KeyCaps keys={command.keys}/></span>
+  for command in commands.filter(it => it.id == shortcut) key command.keys {
+    <span class="key-hint" aria-hidden="true"><shortcuts.KeyCaps keys={command.keys}/></span>
+  }
 }

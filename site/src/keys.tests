@@ -10,8 +10,8 @@ test "a whole call can be taken from the keyboard" {
   expect tab.is_visible("Type A3: Hybrid Island")
 }
 
-test "each button shows its own key" {
-  expect open_call("n").texts(css(".key-hint")) == ["!", "Y", "N", "C", "Backspace"]
+test "each button shows its own keys" {
+  expect open_call("n").texts(css(".key-hint")) == ["!", "F2", "Y", "N", "C", "Backspace"]
 }
 
 test "no key brings the questions back after the alarm's" {

@@ -42,6 +42,16 @@ test "the alarm's key puts the advice in plain view, from a question, a slip or 
   expect tab.count(css("dialog")) == 0 and is_in_window(tab, ".emergency ol", 760)
 }
 
+test "F2 in a blank puts the advice in view, even from an emergency's own slip" {
+  set_time_limit(120s)
+  tab = open_call(each("nny", "y"))
+  blank = each("Address", "Taken by")
+  tab.resize(390, 760)
+  tab.type(blank, "12 Elm Street!")
+  tab.press("f2")
+  expect is_in_window(tab, ".emergency ol", 760) and tab.value(blank) == "12 Elm Street!"
+}
+
 test "the direction to stay out comes into view when the garage's check is corrected on a phone" {
   tab = open_call("n??????n??")
   tab.resize(390, 760)

@@ -38,7 +38,7 @@ test "No and Can't tell are refused for a second, which a refusal doesn't restar
 test "Yes and the alarm work at once, and the next call has no wait" {
   tab = bring_up_check()
   wait(300ms)
-  tab.press(each("y", "!"))
+  tab.press(each("y", "!", "f2"))
   expect tab.is_visible("Get away from the battery now.")
   tab.click("New call")
   tab.click("Clear and start")
