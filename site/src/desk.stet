@@ -48,6 +48,11 @@ pub fn answer(given: Answer) {
   @check_pause = Pause.after_answer(@step, now)
 }
 
+// A later click of a run answers nothing, but the pause still gives its reminder for a hasty one.
+pub fn drop_repeat(given: Answer) {
+  if edit @check_pause is some(paused) { _ = paused.admit(given, Clock.monotonic()) }
+}
+
 pub fn correct(question: Question, given: Answer) {
   change_call(call => call.correct(question, given))
 }

@@ -64,10 +64,20 @@ test "a call that's cleared during the second leaves no wait or reminder behind"
   expect answer_count(tab) == 1
 }
 
-test "the second click on Yes reports danger, if the first brought up the check" {
+test "a double click on Yes stops at the check, where a key or a new click still reports danger" {
   tab = open_call("nynny")
   tab.double_click(css(".answer-yes"))
+  expect shows_check(tab) and answer_count(tab) == 6 and not tab.is_visible(reminder)
+  if each(true, false) { tab.press("y") } else { tab.click(css(".answer-yes")) }
   expect tab.is_visible("Get away from the battery now.")
+}
+
+test "a double click that begins at the check answers just the check" {
+  tab = open_call("nynnn")
+  (button, said) =
+    each((".answer-yes", "Get away from the battery now."), (".answer-no", "You can go in now."))
+  tab.double_click(css(button))
+  expect tab.has_text(css("main"), said)
 }
 
 test "the second click on No gets the reminder, which moves no button" {

@@ -55,16 +55,15 @@ pub view QuestionCard(question: Question) {
 }
 
 // After the first of several quick clicks, the rest would answer questions that nobody has read.
-// Where there's a pause, that decides instead, so that it can take a Yes at once and say why it
-// refuses a No. A button that's pressed from the keyboard has a count of 0.
-fn is_an_answer(click: PointerEvent, has_pause: Bool) -> Bool {
-  has_pause or click.click_count <= 1
-}
+// A button that's pressed from the keyboard has a count of 0.
+fn is_an_answer(click: PointerEvent) -> Bool { click.click_count <= 1 }
 
 view AnswerButton(choice: Observation) {
   <button
     class="answer-{choice.answer.name}"
-    on.click={if is_an_answer(event, desk.check_pause is not none) { desk.answer(choice.answer) }}
+    on.click={
+      if is_an_answer(event) { desk.answer(choice.answer) } else { desk.drop_repeat(choice.answer) }
+    }
   >
     <b>{choice.answer.label}</b>
     <small>{effect_of(choice)}</small>

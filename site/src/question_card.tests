@@ -55,13 +55,10 @@ test "the cards keep to the script on the way back to the meter and out again" {
 
 // A test's tab can't click three times in a row, so this asks what the button asks.
 test "the third click of a triple click isn't an answer" {
-  expect not is_an_answer(PointerEvent { click_count: 3 }, has_pause: false)
+  expect not is_an_answer(PointerEvent { click_count: 3 })
 }
 
-test "with no pause, a run of clicks gives one answer, however long it is" (extra_clicks: u8) {
+test "a run of clicks gives one answer, however long it is" (extra_clicks: u8) {
   clicks = List.filled_by(1 + Int(extra_clicks), at => PointerEvent { click_count: at + 1 })
-  expect clicks
-      .filter(click => is_an_answer(click, has_pause: false))
-      .map(click => click.click_count)
-    == [1]
+  expect clicks.filter(click => is_an_answer(click)).map(click => click.click_count) == [1]
 }
