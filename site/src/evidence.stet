@@ -24,6 +24,25 @@ pub fn remaining(observations: [Observation]) -> List<System> {
   System.all.filter(system => fits(system, observations))
 }
 
+// Exactly one answer rules the type out, so it would fit if that one were mistaken.
+pub fn is_close(system: System, observations: [Observation]) -> Bool {
+  claim if result { not fits(system, observations) }
+
+  observations.count(seen => seen.rules_out(system)) == 1
+}
+
+pub fn close_types(observations: [Observation]) -> List<System> {
+  claim every system: System { result.has(system) == is_close(system, observations) }
+  claim result.is_empty() == every system: System { not is_close(system, observations) }
+
+  System.all.filter(system => is_close(system, observations))
+}
+
+// Whether this one of the answers is all that rules out some type.
+pub fn Observation.is_lone(self, observations: [Observation]) -> Bool {
+  System.all.any(system => @rules_out(system) and is_close(system, observations))
+}
+
 pub type Verdict = identified(System) | several_fit | none_fits
 
 pub fn verdict(observations: [Observation]) -> Verdict {

@@ -1,6 +1,6 @@
 // What the page does when a caller can't tell whether the garage is safe.
-import test_tabs { BrowserTab, css }
-import ./helpers { give, open_call, question_on }
+import test_tabs { css }
+import ./helpers { copied_text, give, open_call, question_on, said_on }
 
 with test_tabs
 
@@ -10,13 +10,6 @@ const warning =
   "The caller didn't rule out smoke, hissing or swelling. Check from a distance first."
 
 const come_out = "To be safe, please come out of the garage now, and stay out."
-
-fn said_on(tab: BrowserTab) -> List<Text> { tab.texts(css(".directions q")) }
-
-fn copied_text(tab: BrowserTab) -> Text {
-  tab.click("Copy as text")
-  tab.copied() else panic("nothing was copied")
-}
 
 test "a doubt that Back took off the answers is still on the slip, even after a reload" {
   tab = open_call("nyyyn?")
@@ -41,7 +34,11 @@ test "a No, when the check is asked again, ends the doubt" {
   expect tab.count(css(".observations td", text: check)) == 1
   expect tab.texts(css(".observations tr:nth-child(6) td"))
     == [check, "At the garage", "No", "None when asked"]
-  expect tab.texts(css(".notes li")) == ["Bring the hybrid inverter kit and the DC string tester."]
+  expect tab.texts(css(".notes li")) == [
+    "Circuits may stay live with the grid supply off.",
+    "Bring the hybrid inverter kit and the DC string tester.",
+    "Rests on a single answer: Gray box marked BATTERY (no); BACKUP light on the battery (no).",
+  ]
 }
 
 test "a new call clears a doubt, even when no answer is left" {

@@ -32,3 +32,10 @@ pub fn open_call(answers: Str) -> BrowserTab {
 pub fn question_on(tab: BrowserTab) -> Text { tab.texts(css(".question h2")).join("|") }
 
 pub fn possible_on(tab: BrowserTab) -> Text { tab.texts(css(".tile:not(.out)")).join(" ") }
+
+pub fn said_on(tab: BrowserTab) -> List<Text> { tab.texts(css(".directions q")) }
+
+pub fn copied_text(tab: BrowserTab) -> Text {
+  tab.click("Copy as text")
+  tab.copied() else panic("nothing was copied")
+}

@@ -1,6 +1,6 @@
 // What the rules add up to, for a caller and the van. Nothing here runs, and all of it is proved.
 import ./call { Call }
-import ./evidence { Observation, are_true_of, could_narrow, fits, is_useful, verdict }
+import ./evidence { Observation, are_true_of, could_narrow, fits, is_close, is_useful, verdict }
 import ./questions { Answer, Question }
 import ./signs { separates }
 import ./slip { Slip }
@@ -94,6 +94,7 @@ spec fn is_safety_in_doubt(call: Call) -> Bool {
 // When no type fits, some answer is wrong, and it may be the one that ruled out backup.
 spec fn could_have_backup(call: Call) -> Bool {
   verdict(call.observations) == :none_fits or any system: System {
-    system.backup != :no_backup and fits(system, call.observations)
+    system.backup != :no_backup
+      and (fits(system, call.observations) or is_close(system, call.observations))
   }
 }

@@ -1,5 +1,5 @@
 import test_tabs { BrowserTab, css, wait }
-import ./helpers { give, open_call, question_on }
+import ./helpers { copied_text, give, open_call, question_on }
 
 with test_tabs
 
@@ -33,7 +33,42 @@ test "the slip names the type, with the observations that support it" {
   expect tab.texts(css(".notes li")) == [
     "Circuits may stay live with the grid supply off.",
     "Bring the AC coupling kit, and locks for two inverters.",
+    "Rests on a single answer: Red SOLAR label (yes); Cabinet marked GATEWAY (no); Solar and battery into one box (no); BACKUP light on the battery (yes).",
   ]
+}
+
+test "the van is told which single answers a finding rests on, and of a close type's backup" {
+  tab = open_call("nynnnnn")
+  notes: List<Text> = [
+    "Circuits may stay live with the grid supply off.",
+    "Bring the hybrid inverter kit and the DC string tester.",
+    "Rests on a single answer: Gray box marked BATTERY (no); BACKUP light on the battery (no).",
+  ]
+  expect tab.texts(css(".headline, .stamp")) == ["Type A1: Hybrid Saver", "Identified"]
+  expect tab.texts(css(".notes li")) == notes
+  expect copied_text(tab).contains("FOR THE VAN\n- {notes.join("\n- ")}\n\n")
+}
+
+test "a type is confirmed once corrections leave no other close" {
+  tab = open_call("n??????n??????")
+  for choice in [
+    "Cabinet marked GATEWAY: Yes",
+    "Yellow STAYS LIVE warning: Yes",
+    "Solar and battery into one box: Yes",
+    "HYBRID badge: Yes",
+  ] {
+    tab.click(choice)
+  }
+
+  expect tab.texts(css(".stamp")) == ["Identified"]
+  tab.click("Small ESSENTIAL LOADS panel: No")
+  expect tab.texts(css(".headline, .stamp.passed")) == ["Type A3: Hybrid Island", "Confirmed"]
+  expect tab.count(css(".wiring")) == 1 and tab.count(css(".is-established")) == 2
+  assurance = "the whole house stays on. Every other type is ruled out by at least two answers."
+  expect tab.has_text(css(".explanation"), assurance)
+  copied = copied_text(tab)
+  expect copied.contains("FINDING: Confirmed\nType A3:") and copied.contains(assurance)
+  expect not copied.contains("Rests on")
 }
 
 // What the slip should say for a code's letter and for its digit, written out by hand.

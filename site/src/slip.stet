@@ -1,13 +1,18 @@
 // What the inspection slip finds, apart from how it's laid out.
 import ./call { Call, garage_doubt }
-import ./evidence { Observation, fits, remaining, verdict }
+import ./evidence { Observation, close_types, fits, is_close, remaining, verdict }
 import ./systems { Arrangement, Backup, System }
 
 pub table Outcome    | stamp: Str {
+  confirmed(System)  | "Confirmed"
   identified(System) | "Identified"
   unsettled          | "Not settled"
   conflicting        | "Recheck"
   emergency          | "Emergency"
+}
+
+pub fn Outcome.named(self) -> System? {
+  if self is :confirmed(system) | :identified(system) { system } else { none }
 }
 
 // An observation, and the types that it was the first to rule out.
@@ -16,6 +21,8 @@ pub data Line { seen: Observation, ruled_out: List<System> }
 pub type Slip {
   pub readonly outcome: Outcome,
   pub readonly possible: List<System>,
+  pub readonly close: List<System>,
+  pub readonly lone_answers: List<Observation>,
   pub readonly lines: List<Line>,
   pub readonly is_cut_short: Bool,
 }
@@ -37,14 +44,27 @@ pub fn Slip.of(call: Call) -> Slip {
     result.possible.has(system) == fits(system, call.observations)
   }
 
+  claim every system: System {
+    result.close.has(system) == is_close(system, call.observations)
+  }
+
   // Outside an emergency, the slip names a type exactly when that alone fits the answers.
   claim call.has_danger() or every named: System {
-    (result.outcome == :identified(named))
+    (result.outcome.named() == named)
       == every system: System { fits(system, call.observations) == (system == named) }
   }
 
+  // It's confirmed exactly when every other type is ruled out by at least two answers.
+  claim if result.outcome.named() is some(named) {
+    (result.outcome == :confirmed(named)) == every other: System {
+      other == named or call.observations.count(seen => seen.rules_out(other)) >= 2
+    }
+  }
+
+  close = close_types(call.observations)
   outcome: Outcome = match verdict(call.observations) {
     _ if call.has_danger() => :emergency
+    :identified(system) if close.is_empty() => :confirmed(system)
     :identified(system) => :identified(system)
     :several_fit => :unsettled
     :none_fits => :conflicting
@@ -53,6 +73,8 @@ pub fn Slip.of(call: Call) -> Slip {
   Slip {
     outcome,
     possible: remaining(call.observations),
+    close,
+    lone_answers: call.observations.filter(seen => seen.is_lone(call.observations)),
     lines: lines_for(call.on_record()),
     is_cut_short: call.is_cut_short,
   }
@@ -131,4 +153,4 @@ pub fn Slip.backups(self) -> List<Finding> {
   })
 }
 
-pub fn Slip.has_findings(self) -> Bool { @outcome is :identified(_) | :unsettled }
+pub fn Slip.has_findings(self) -> Bool { @outcome is :confirmed(_) | :identified(_) | :unsettled }

@@ -55,13 +55,13 @@ view Conclusion(slip: Slip) {
       <p class="headline">{slip_wording.headline(slip)}</p>
       <p class="explanation">{slip_wording.explanation(slip)}</p>
     </div>
-    <p class="stamp" class.passed={slip.outcome is :identified(_)}>{slip.outcome.stamp}</p>
+    <p class="stamp" class.passed={slip.outcome.named() is not none}>{slip.outcome.stamp}</p>
   </div>
   if slip.has_findings() {
     <div class="findings">
       <TickBoxes title="Arrangement" findings={slip.arrangements()}/>
       <TickBoxes title="Backup" findings={slip.backups()}/>
-      if slip.outcome is :identified(system) {
+      if slip.outcome.named() is some(system) {
         <div class="diagram"><Wiring system={system}/></div>
       }
     </div>

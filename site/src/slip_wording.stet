@@ -12,16 +12,22 @@ fn codes(systems: [System]) -> Text { systems.map(system => system.code).join(",
 
 pub fn headline(slip: Slip) -> Text {
   match slip.outcome {
-    :identified(system) => "Type {system.code}: {system.title}"
+    :confirmed(system) | :identified(system) => "Type {system.code}: {system.title}"
     :unsettled => "{slip.possible.size} types still fit"
     :conflicting => "No type fits these answers"
     :emergency => "Smoke, hissing or swelling reported"
   }
 }
 
+fn description(system: System) -> Text {
+  "{how_it_works(system.arrangement)} {in_an_outage(system.backup)}"
+}
+
 pub fn explanation(slip: Slip) -> Text {
   match slip.outcome {
-    :identified(system) => "{how_it_works(system.arrangement)} {in_an_outage(system.backup)}"
+    :confirmed(system) =>
+      "{description(system)} Every other type is ruled out by at least two answers."
+    :identified(system) => description(system)
     :unsettled if slip.is_cut_short =>
       "The call ended early, and it could be any of {codes(slip.possible)}."
     :unsettled => "The caller couldn't see enough, and it could be any of {codes(slip.possible)}."
@@ -92,13 +98,17 @@ pub fn notes_for_van(slip: Slip) -> List<Text> {
     result.has(stays_live_note)
   }
 
+  claim if slip.outcome != :emergency and slip.close.any(system => system.backup != :no_backup) {
+    result.has(stays_live_note)
+  }
+
   if slip.outcome == :emergency { return [keep_away_note] }
 
   var notes = List<Text>()
   if not is_safety_confirmed(slip) { notes.push(doubt_note) }
 
   // When no type fits, nothing is known about backup either.
-  if slip.possible.is_empty() or slip.possible.any(system => system.backup != :no_backup) {
+  if slip.possible.is_empty() or any_has_backup(slip.possible) or any_has_backup(slip.close) {
     notes.push(stays_live_note)
   }
 
@@ -113,8 +123,15 @@ pub fn notes_for_van(slip: Slip) -> List<Text> {
   }
 
   if slip.outcome == :conflicting { notes.push("Survey the whole system before any work.") }
+  if slip.outcome is :identified(_) {
+    lone = slip.lone_answers.map(seen => seen.summary())
+    notes.push("Rests on a single answer: {lone.join("; ")}.")
+  }
+
   notes
 }
+
+fn any_has_backup(systems: [System]) -> Bool { systems.any(system => system.backup != :no_backup) }
 
 fn is_safety_confirmed(slip: Slip) -> Bool {
   checks = slip.lines.filter(line => line.seen.question.is_safety_check())

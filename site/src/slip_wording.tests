@@ -4,12 +4,29 @@ const stays_live = "Circuits may stay live with the grid supply off."
 
 fn notes_after(answers: Str) -> List<Text> { notes_for_van(Slip.of(call_with(answers))) }
 
-test "the van is warned of live circuits unless backup has been ruled out" {
-  expect notes_after("nnnnnn") == ["Bring the grid charger kit."]
-  expect notes_after("nyyn")
-    == [stays_live, "Bring the hybrid inverter kit and the DC string tester."]
-  expect notes_after("nyyyy")
-    == [stays_live, "Bring the AC coupling kit, and locks for two inverters."]
+test "the van is warned of live circuits unless backup has been ruled out twice" {
+  var sure = call_with("nnnnn?n")
+  sure.correct(:backup_light, :no)
+  expect notes_for_van(Slip.of(sure))
+    == ["Bring the grid charger kit.", "Rests on a single answer: Red SOLAR label (no)."]
+  expect notes_after("nnnnnn") == [
+    stays_live,
+    "Bring the grid charger kit.",
+    "Rests on a single answer: Red SOLAR label (no); BACKUP light on the battery (no).",
+  ]
+
+  // The label isn't lone in these two, since their last answer rules out C3 as well.
+  lone = "Rests on a single answer: Cabinet marked GATEWAY (yes)"
+  expect notes_after("nyyn") == [
+    stays_live,
+    "Bring the hybrid inverter kit and the DC string tester.",
+    "{lone}; Gray box marked BATTERY (no).",
+  ]
+  expect notes_after("nyyyy") == [
+    stays_live,
+    "Bring the AC coupling kit, and locks for two inverters.",
+    "{lone}; Second, smaller meter (yes).",
+  ]
   expect notes_after("nnn?n??").has(stays_live)
 
   var call = call_with("nyyn")
