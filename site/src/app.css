@@ -22,6 +22,7 @@ hgroup p { margin: 0; font-size: .85rem }
 main { display: grid; grid-template-columns: minmax(0, 1fr) 400px; gap: 20px; align-items: start }
 main.alone { grid-template-columns: minmax(0, 820px); justify-content: center }
 .stage, aside { display: grid; grid-template-columns: minmax(0, 1fr); gap: 12px }
+.above { display: flex; flex-wrap: wrap; align-items: center; justify-content: end; gap: 4px 28px }
 aside { position: sticky; top: 66px; grid-template-rows: auto minmax(0, 1fr); max-height: calc(100dvh - 90px) }
 
 .alert { margin-bottom: 12px }

@@ -3,6 +3,7 @@ import widgets/toasts
 import ./alarm { AlarmButton }
 import ./answer_log { AnswerLog }
 import ./desk
+import ./double_check { DoubleCheckSwitch }
 import ./emergency { Emergency }
 import ./keys
 import ./new_call { NewCallButton, NewCallDialog }
@@ -34,7 +35,7 @@ view Page() {
     } else {
       <main>
         <div class="stage">
-          <Route/>
+          <div class="above screen-only"><Route/><DoubleCheckSwitch/></div>
           if desk.step is :ask(question) { <QuestionCard question={question}/> } else { <Result/> }
         </div>
         <aside class="screen-only"><Possibilities/><AnswerLog/></aside>

@@ -1,6 +1,9 @@
 // One call: what has been answered so far, and what comes next.
 import json { Json }
-import ./evidence { Observation, Verdict, could_narrow, fits, is_useful, verdict }
+import ./evidence {
+  Observation, Verdict, could_double_check, could_narrow, fits, is_useful,
+  is_useful_to_double_check, verdict,
+}
 import ./questions { Answer, Directions, Place, Question, Spot, leads_to }
 import ./systems { System }
 
@@ -21,6 +24,7 @@ pub type Call {
   last_directions: Directions? = none,
   // The garage came into doubt with the caller inside, and the words to come out haven't gone yet.
   is_called_out: Bool = false,
+  pub readonly is_double_checking: Bool = false,
 }
   // No question has two answers.
   // allow(slow-guard): there are only fourteen questions, so a longer list repeats one early on.
@@ -36,7 +40,7 @@ pub Call is Json
 
 pub type Step = ask(Question) | conclude(Verdict) | get_away
 
-pub fn Call.new() -> Call { Call {} }
+pub fn Call.new(is_double_checking: Bool = false) -> Call { Call { is_double_checking } }
 
 pub fn Call.is_blank(self) -> Bool {
   @on_record().is_empty() and not @is_alarm_raised and not @is_cut_short
@@ -64,8 +68,22 @@ pub fn Call.on_record(self) -> List<Observation> {
   if @is_doubt_taken_back { @observations + [garage_doubt] } else { @observations }
 }
 
+pub fn Call.has_a_fit(self) -> Bool { System.all.any(system => fits(system, @observations)) }
+
+// Whether a sign hasn't been asked about, and could help in the way that the switch calls for.
+pub spec fn Call.wants_sign(self, question: Question) -> Bool {
+  not @has_answered(question)
+    and if @is_double_checking {
+      @has_a_fit() and could_double_check(question, @observations)
+    } else {
+      could_narrow(question, @observations)
+    }
+}
+
 fn Call.is_worth_asking(self, question: Question) -> Bool {
-  not @has_answered(question) and is_useful(question, @observations)
+  if @has_answered(question) { return false }
+  if not @is_double_checking { return is_useful(question, @observations) }
+  @has_a_fit() and is_useful_to_double_check(question, @observations)
 }
 
 fn Call.needs_garage(self) -> Bool {
@@ -88,14 +106,12 @@ pub fn Call.step(self) -> Step {
 
   // Nothing is asked twice, and nothing but a safety check is asked unless it could help.
   claim if result is :ask(asked) {
-    not @has_answered(asked) and (asked.is_safety_check() or could_narrow(asked, @observations))
+    not @has_answered(asked) and (asked.is_safety_check() or @wants_sign(asked))
   }
 
   // Nothing is asked at the garage while something useful is left at the meter.
   claim if result is :ask(asked) and asked.place == :garage {
-    every other: Question {
-      other.place != :meter or @has_answered(other) or not could_narrow(other, @observations)
-    }
+    every other: Question { other.place != :meter or not @wants_sign(other) }
   }
 
   // A safety check comes before everything else, and another before any sign in the garage.
@@ -106,9 +122,7 @@ pub fn Call.step(self) -> Step {
 
   // The key doesn't give up by itself while a question could still help.
   claim if result is :conclude(_) and not @is_cut_short {
-    every other: Question {
-      @has_answered(other) or not could_narrow(other, @observations)
-    }
+    every other: Question { not @wants_sign(other) }
   }
 
   if @has_danger() { return :get_away }
@@ -315,9 +329,29 @@ pub fn Call.correct(edit self, question: Question, answer: Answer) {
   }
 
   @observations[position].answer = answer
+  @replan(spot_before)
+}
+
+// This works as a correction does, though it changes no answer.
+pub fn Call.set_double_checking(edit self, is_on: Bool) {
+  claim if old @has_danger() { identical(self, old self) } else { @is_double_checking == is_on }
+  claim @observations == old @observations
+  claim @has_danger() == old @has_danger()
+  claim @has_doubt() == old @has_doubt() and @is_called_out == old @is_called_out
+  claim @last_directions == (@directions() else old @last_directions)
+  claim if old @is_cut_short { @step() is not :ask(_) } else { not @is_cut_short }
+
+  if @has_danger() { return }
+  spot_before = @spot()
+  @is_double_checking = is_on
+  @replan(spot_before)
+}
+
+// Follows a change to what has to be asked, other than by an answer or a step back.
+fn Call.replan(edit self, spot_before: Spot) {
   if @spot() != spot_before { @is_rerouted = true }
 
-  // The correction may have settled a call that was cut short, which leaves nothing to resume.
+  // The change may have settled a call that was cut short, which leaves nothing to resume.
   if @next_question() is none { @is_cut_short = false }
   @note_directions()
 }

@@ -65,7 +65,13 @@ test "correcting a safety check to yes ends the call for good" {
   expect call.step() == :get_away
 }
 
-type Press = answer(Answer) | correct(row: u8, answer: Answer) | recheck(is_safe: Bool) | back | end
+type Press =
+  | answer(Answer)
+  | correct(row: u8, answer: Answer)
+  | recheck(is_safe: Bool)
+  | back
+  | end
+  | turn_switch
 
 fn apply(edit call: Call, press: Press) {
   match press {
@@ -77,6 +83,7 @@ fn apply(edit call: Call, press: Press) {
     :recheck(is_safe) => call.correct(:garage_check, if is_safe { :no } else { :cant_tell })
     :back => call.go_back()
     :end => call.cut_short()
+    :turn_switch => call.set_double_checking(not call.is_double_checking)
   }
 }
 

@@ -2,7 +2,7 @@
 import json { Json }
 import storage
 import ./call { Call }
-import ./evidence { remaining }
+import ./evidence { close_types, remaining }
 import ./paperwork { Blank, Paperwork }
 import ./pause { Pause }
 import ./questions { Answer, Question }
@@ -10,8 +10,8 @@ import ./questions { Answer, Question }
 data Ticket { call: Call, papers: Paperwork }
 Ticket is Json
 
-fn Ticket.blank() -> Ticket {
-  Ticket { call: Call(), papers: Paperwork { began_at: Moment.from_ms(0) } }
+fn Ticket.blank(is_double_checking: Bool = false) -> Ticket {
+  Ticket { call: Call(is_double_checking: is_double_checking), papers: Paperwork { began_at: Moment.from_ms(0) } }
 }
 
 // The call outlasts a reload, but a caller's name and address go when the tab is closed.
@@ -22,6 +22,7 @@ pub live papers = @ticket.value.papers
 pub live has_save_failed = @ticket.has_failed
 pub live step = @current.step()
 pub live possible = remaining(@current.observations)
+pub live close = close_types(@current.observations)
 pub live is_clear = @current.is_blank() and @papers.is_blank()
 
 // The advice is brought into view at every alarm, even one that leaves the call as it was.
@@ -57,6 +58,8 @@ pub fn correct(question: Question, given: Answer) {
   change_call(call => call.correct(question, given))
 }
 
+pub fn set_double_checking(is_on: Bool) { change_call(call => call.set_double_checking(is_on)) }
+
 pub fn go_back() { change_call(call => call.go_back()) }
 
 pub fn cut_short() { change_call(call => call.cut_short()) }
@@ -71,6 +74,6 @@ pub fn fill_in(blank: Blank, text: Str) {
 }
 
 pub fn clear() {
-  @ticket.set(Ticket.blank())
+  @ticket.set(Ticket.blank(is_double_checking: @current.is_double_checking))
   @check_pause = none
 }

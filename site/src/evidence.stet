@@ -95,8 +95,35 @@ pub spec fn could_narrow(question: Question, observations: [Observation]) -> Boo
 pub fn is_useful(question: Question, observations: [Observation]) -> Bool {
   claim result == could_narrow(question, observations)
 
-  left = remaining(observations)
-  left.any(a => left.any(b => presence(question, a) != presence(question, b)))
+  tells_apart(question, remaining(observations))
+}
+
+pub fn fits_or_is_close(system: System, observations: [Observation]) -> Bool {
+  fits(system, observations) or is_close(system, observations)
+}
+
+// Whether some answer would count against a type that fits or is close, and spare another.
+pub spec fn could_double_check(question: Question, observations: [Observation]) -> Bool {
+  any answer: Answer {
+    any hit: System {
+      any spared: System {
+        fits_or_is_close(hit, observations)
+          and fits_or_is_close(spared, observations)
+          and Observation { question, answer }.rules_out(hit)
+          and not Observation { question, answer }.rules_out(spared)
+      }
+    }
+  }
+}
+
+pub fn is_useful_to_double_check(question: Question, observations: [Observation]) -> Bool {
+  claim result == could_double_check(question, observations)
+
+  tells_apart(question, System.all.filter(system => fits_or_is_close(system, observations)))
+}
+
+fn tells_apart(question: Question, systems: [System]) -> Bool {
+  systems.any(a => systems.any(b => presence(question, a) != presence(question, b)))
 }
 
 // However many times the caller can't tell, and whenever, the same types are left.

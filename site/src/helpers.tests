@@ -9,8 +9,8 @@ table answer_for(letter: u8) -> Answer {
   else => :cant_tell
 }
 
-pub fn call_with(answers: Str) -> Call {
-  var call = Call()
+pub fn call_with(answers: Str, is_double_checking: Bool = false) -> Call {
+  var call = Call(is_double_checking: is_double_checking)
   for letter in answers.bytes { call.answer(answer_for(letter)) }
   call
 }
@@ -29,11 +29,22 @@ pub fn open_call(answers: Str) -> BrowserTab {
   tab
 }
 
+pub fn open_double_checked(answers: Str) -> BrowserTab {
+  tab = open_tab("/")
+  tab.click("Double-check")
+  give(tab, answers)
+  tab
+}
+
 pub fn question_on(tab: BrowserTab) -> Text { tab.texts(css(".question h2")).join("|") }
 
 pub fn possible_on(tab: BrowserTab) -> Text { tab.texts(css(".tile:not(.out)")).join(" ") }
 
 pub fn said_on(tab: BrowserTab) -> List<Text> { tab.texts(css(".directions q")) }
+
+pub fn column(tab: BrowserTab, number: Int) -> List<Text> {
+  tab.texts(css(".observations td:nth-child({number})"))
+}
 
 pub fn copied_text(tab: BrowserTab) -> Text {
   tab.click("Copy as text")

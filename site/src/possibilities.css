@@ -25,6 +25,8 @@ header b { color: var(--foreground); font-size: 1.5rem }
 .tile.out { border: 1.5px dashed var(--border); background: transparent; color: var(--muted-foreground) }
 .tile.out b { font-weight: 400; text-decoration: line-through }
 .tile.out .picture { opacity: .25; filter: grayscale(1) }
+.tile.close { border-color: var(--muted-foreground); background: var(--caution); color: var(--foreground) }
+.tile.close small { color: inherit; font-size: inherit; font-style: italic; font-weight: 600 }
 .tile.named { border-color: var(--primary-text); box-shadow: 0 0 0 1.5px var(--primary-text) }
 .tile:hover { border-color: var(--primary-text) }
 

@@ -81,5 +81,5 @@ fn effect_of(choice: Observation) -> Text {
   }
 
   left = desk.possible.count(system => not choice.rules_out(system))
-  if left == desk.possible.size { "keeps all {left}" } else { "leaves {left}" }
+  if left > 1 and left == desk.possible.size { "keeps all {left}" } else { "leaves {left}" }
 }

@@ -1,11 +1,7 @@
-import test_tabs { BrowserTab, css, wait }
-import ./helpers { copied_text, give, open_call, question_on }
+import test_tabs { css, wait }
+import ./helpers { column, copied_text, give, open_call, question_on }
 
 with test_tabs
-
-fn column(tab: BrowserTab, number: Int) -> List<Text> {
-  tab.texts(css(".observations td:nth-child({number})"))
-}
 
 test "the slip names the type, with the observations that support it" {
   tab = open_call("nyn?y?nny")

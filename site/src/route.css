@@ -1,4 +1,4 @@
-.route { display: flex; gap: 10px; margin: 0; padding: 0 4px; list-style: none; font-size: .9rem }
+.route { display: flex; flex: 1 1 340px; gap: 10px; margin: 0; padding: 0 4px; list-style: none; font-size: .9rem }
 
 li { display: flex; align-items: center; gap: 8px; margin: 0; color: var(--muted-foreground) }
 li:not(:last-child) { flex: auto }

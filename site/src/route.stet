@@ -14,7 +14,7 @@ fn progress_at(place: Place) -> Progress {
 }
 
 pub view Route() {
-  <ol class="route screen-only" aria-label="The caller's route">
+  <ol class="route" aria-label="The caller's route">
     <Stop progress={progress_at(:start)} label="Safety"><Icon name={icons.phone}/></Stop>
     <Stop progress={progress_at(:meter)} label="Meter"><Icon name={icons.gauge}/></Stop>
     <Stop progress={progress_at(:garage)} label="Garage"><Icon name={icons.warehouse}/></Stop>

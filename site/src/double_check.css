@@ -1,0 +1,1 @@
+.double-check { font-size: .9rem; font-weight: 600; white-space: nowrap }

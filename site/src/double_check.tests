@@ -1,0 +1,88 @@
+import test_tabs { css }
+import ./helpers {
+  column, copied_text, give, open_call, open_double_checked, possible_on, question_on, said_on,
+}
+
+with test_tabs
+
+test "turning it on at the slip asks more signs, until the type is confirmed" {
+  tab = open_call("nny")
+  expect tab.is_visible("Type C3: Solo Island") and tab.count(css(".tile.close")) == 0
+  tab.click("Double-check")
+  expect question_on(tab).contains("STAYS LIVE")
+  expect possible_on(tab) == "C3" and tab.texts(css(".possibilities [role=status]")) == ["1 of 9"]
+  expect tab.texts(css(".tile.close")) == ["A3 close", "B3 close", "C1 close", "C2 close"]
+  expect tab.name_of(css(".tile", text: "C1 close"))
+    == "C1. Stands alone, no solar. No backup. Close, but ruled out by one answer."
+  expect tab.texts(css(".answers small")) == ["leaves 1", "leaves 0", "leaves 1"]
+  give(tab, "yynnnnnn")
+  expect tab.texts(css(".headline, .stamp")) == ["Type C3: Solo Island", "Confirmed"]
+  expect column(tab, 1).size == 11 and not column(tab, 1).has("BACKUP light on the battery")
+  expect tab.texts(css(".notes li"))
+    == ["Circuits may stay live with the grid supply off.", "Bring the grid charger kit."]
+  tab.click("New call")
+  tab.click("Clear and start")
+  tab.reload()
+  expect tab.is_checked("Double-check") and tab.is_disabled("New call")
+  expect not open_call("").is_checked("Double-check")
+}
+
+test "a finding that the caller can't back up is only identified" {
+  tab = open_double_checked("nny" + "?".repeat(11))
+  note = "Rests on a single answer: Red SOLAR label (no); Cabinet marked GATEWAY (yes)."
+  expect tab.texts(css(".headline, .stamp")) == ["Type C3: Solo Island", "Identified"]
+  expect column(tab, 1).size == 14 and tab.texts(css(".notes li")).last() == note
+  expect copied_text(tab).contains("- {note}\n\nBased only")
+}
+
+test "there's no switch in an emergency, and it's still on for the next call" {
+  tab = open_double_checked("y")
+  expect not tab.is_visible("Double-check")
+  tab.click("New call")
+  tab.click("Clear and start")
+  expect tab.is_checked("Double-check")
+}
+
+test "turning it doesn't resume a call that was ended early" {
+  tab = open_call("nyy")
+  tab.click("End the call here")
+  for _ in 0..3 {
+    tab.click("Double-check")
+    expect tab.is_visible("Resume the call") and column(tab, 3) == ["No", "Yes", "Yes"]
+  }
+}
+
+test "an early end has nothing to resume, once turning it off has left no question" {
+  tab = open_double_checked("nny")
+  tab.click("End the call here")
+  tab.click("Double-check")
+  expect tab.is_visible("Undo last answer") and not tab.is_visible("Resume the call")
+}
+
+test "turning it tells the caller to move, and brings no wait at the garage's check" {
+  tab = open_call("nynnn")
+  tab.click("Double-check")
+  expect said_on(tab) == ["That changes things. Could you go back to the meter for a moment?"]
+  tab.click("Double-check")
+  expect tab.has_text(css(".directions"), "walk to the garage, and stop at the entrance")
+  tab.press("n")
+  expect tab.has_text(css(".directions"), "You can go in now.")
+}
+
+test "the words to come out outlast a turn of the switch" {
+  tab = open_call("nynnnnn")
+  tab.click("Smoke, hissing or swelling in the garage: Can't tell")
+  tab.click("Double-check")
+  expect said_on(tab) == [
+    "To be safe, please come out of the garage now, and stay out. That changes things. Could you go back to the meter for a moment?",
+  ]
+}
+
+test "the keys work while the switch has the focus" {
+  tab = open_call("n")
+  tab.focus("Double-check")
+  for pressed in ["space", "y", "c", "backspace"] { tab.press(pressed) }
+  expect tab.is_checked("Double-check") and tab.count(css(".log li")) == 2
+  tab.press(each("!", "f2"))
+  expect tab.is_visible("Get away from the battery now.")
+}
