@@ -17,7 +17,7 @@ claim before desk.clear() { new_call.confirm_clearing returned true }
 
 // Whatever has to be read aloud next is at the top, however far down the page had been scrolled.
 task show_each_step {
-  restart on desk.step, desk.current.to_say(), desk.alarm_count
+  restart on desk.step, desk.is_second_look, desk.current.to_say(), desk.alarm_count
 
   Window.scroll_to("top")
 }

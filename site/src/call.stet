@@ -2,12 +2,19 @@
 import json { Json }
 import ./evidence {
   Observation, Verdict, could_double_check, could_narrow, fits, is_useful,
-  is_useful_to_double_check, verdict,
+  is_useful_to_double_check, verdict, with_replaced,
 }
 import ./questions { Answer, Directions, Place, Question, Spot, leads_to }
 import ./systems { System }
 
 pub const garage_doubt = Observation { question: :garage_check, answer: :cant_tell }
+
+// A sign that was asked about again. Its new answer is among the call's observations.
+pub data SecondLook {
+  first: Observation,
+  // How many observations there were, which tells a step back when this one's turn has come.
+  answer_count: Int,
+}
 
 pub type Call {
   pub readonly observations: List<Observation> = [],
@@ -25,6 +32,8 @@ pub type Call {
   // The garage came into doubt with the caller inside, and the words to come out haven't gone yet.
   is_called_out: Bool = false,
   pub readonly is_double_checking: Bool = false,
+  // These are in the order in which they were answered.
+  pub readonly second_looks: List<SecondLook> = [],
 }
   // No question has two answers.
   // allow(slow-guard): there are only fourteen questions, so a longer list repeats one early on.
@@ -35,6 +44,8 @@ pub type Call {
   }
   claim if @is_doubt_taken_back { @observations.all(seen => seen.question != :garage_check) }
   claim if @is_called_out { @observations.has(garage_doubt) }
+  claim @second_looks.all(look => not look.first.question.is_safety_check())
+  claim @second_looks.all(look => look.answer_count <= @observations.size)
 
 pub Call is Json
 
@@ -48,6 +59,23 @@ pub fn Call.is_blank(self) -> Bool {
 
 pub fn Call.has_answered(self, question: Question) -> Bool {
   @observations.any(seen => seen.question == question)
+}
+
+// What the caller said at first, if the question has had a second look.
+pub fn Call.first_answer(self, question: Question) -> Answer? {
+  claim (result is none) == @second_looks.all(look => look.first.question != question)
+
+  @second_looks.first_where(look => look.first.question == question)?.first.answer
+}
+
+// The position of the latest answer among the second looks, if it was one.
+fn Call.latest_look(self) -> Int? {
+  @second_looks.find_last_where(look => look.answer_count == @observations.size)
+}
+
+fn Call.last_answered(self) -> Question? {
+  if @latest_look() is some(at) { return @second_looks[at].first.question }
+  @observations.last()?.question
 }
 
 pub fn Call.has_danger(self) -> Bool {
@@ -80,8 +108,38 @@ pub spec fn Call.wants_sign(self, question: Question) -> Bool {
     }
 }
 
+pub spec fn Call.wants_second_look(self, seen: Observation) -> Bool {
+  @is_double_checking
+    and not @has_a_fit()
+    and seen.is_lone(@observations)
+    and @first_answer(seen.question) is none
+}
+
+fn Call.next_second_look(self) -> Question? {
+  claim (result is none) == every seen in @observations { not @wants_second_look(seen) }
+
+  // They go from the bottom of the answers upward.
+  claim if result is some(question) {
+    any at, seen in @observations {
+      seen.question == question
+        and @wants_second_look(seen)
+        and every below in at + 1..@observations.size {
+          not @wants_second_look(@observations[below])
+        }
+    }
+  }
+
+  if not @is_double_checking or @has_a_fit() { return none }
+  at = try @observations.find_last_where(
+    seen => seen.is_lone(@observations) and @first_answer(seen.question) is none
+  )
+  @observations[at].question
+}
+
 fn Call.is_worth_asking(self, question: Question) -> Bool {
-  if @has_answered(question) { return false }
+  claim result == (@wants_sign(question) or @next_second_look() == question)
+
+  if @has_answered(question) { return @next_second_look() == question }
   if not @is_double_checking { return is_useful(question, @observations) }
   @has_a_fit() and is_useful_to_double_check(question, @observations)
 }
@@ -104,9 +162,13 @@ pub fn Call.step(self) -> Step {
   claim (result == :get_away) == @has_danger()
   claim if result is :conclude(found) { found == verdict(@observations) }
 
-  // Nothing is asked twice, and nothing but a safety check is asked unless it could help.
+  // Only a second look repeats a question, and only a safety check is asked though it can't help.
   claim if result is :ask(asked) {
-    not @has_answered(asked) and (asked.is_safety_check() or @wants_sign(asked))
+    if @has_answered(asked) {
+      @next_second_look() == asked and not asked.is_safety_check()
+    } else {
+      asked.is_safety_check() or @wants_sign(asked)
+    }
   }
 
   // Nothing is asked at the garage while something useful is left at the meter.
@@ -122,13 +184,15 @@ pub fn Call.step(self) -> Step {
 
   // The key doesn't give up by itself while a question could still help.
   claim if result is :conclude(_) and not @is_cut_short {
-    every other: Question { not @wants_sign(other) }
+    @next_second_look() is none and every other: Question { not @wants_sign(other) }
   }
 
   if @has_danger() { return :get_away }
   if not @is_cut_short and @next_question() is some(next) { return :ask(next) }
   :conclude(verdict(@observations))
 }
+
+pub fn Call.is_asking_again(self) -> Bool { @step() is :ask(question) and @has_answered(question) }
 
 pub spec fn Call.has_said(self, question: Question, answer: Answer) -> Bool {
   any seen in @observations { seen.question == question and seen.answer == answer }
@@ -153,7 +217,7 @@ fn Call.spot_for(self, question: Question) -> Spot {
 // Where the caller is wanted. Once there's nothing left to ask, that's where they last answered.
 fn Call.spot(self) -> Spot {
   if @next_question() is some(next) { return @spot_for(next) }
-  if @observations.last() is some(last) { @spot_for(last.question) } else { :anywhere }
+  if @last_answered() is some(last) { @spot_for(last) } else { :anywhere }
 }
 
 // Whether the last directions put the caller in the garage. An older save doesn't have them, so its
@@ -198,8 +262,8 @@ fn Call.directions(self) -> Directions? {
   claim if result is some(given) and @step() is :ask(asked) { leads_to(given) == @spot_for(asked) }
 
   // A caller who has to move is told where to go.
-  claim if @observations.last() is some(last) {
-    match last.question.place {
+  claim if @last_answered() is some(last) {
+    match last.place {
       :start => if @is_asking_at(:meter) { result == :to_meter }
       :meter => if @is_asking_at(:garage) {
         result is some(:to_garage | :back_in | :back_but_stay_out)
@@ -210,9 +274,9 @@ fn Call.directions(self) -> Directions? {
   }
 
   :ask(next) = @step() else return none
-  last = @observations.last() else return :welcome
+  last = @last_answered() else return :welcome
   is_garage_in_doubt = @observations.has(garage_doubt)
-  match (last.question.place, next.place) {
+  match (last.place, next.place) {
     (:start, :meter) => :to_meter
     (:garage, :meter) => :back_to_meter
     (:meter, :meter) if @is_rerouted => :back_to_meter
@@ -220,7 +284,7 @@ fn Call.directions(self) -> Directions? {
     (_, :garage) if @is_called_out and @last_directions == :come_out => :come_out
     (:meter, :garage) => if is_garage_in_doubt { :back_but_stay_out } else { :back_in }
     (_, :garage) if is_garage_in_doubt => if @is_called_out { :come_out } else { :stay_out }
-    (_, :garage) if last.question == :garage_check or @is_rerouted => :step_in
+    (_, :garage) if last == :garage_check or @is_rerouted => :step_in
     else => none
   }
 }
@@ -231,14 +295,37 @@ fn Call.note_directions(edit self) {
   if @directions() is some(given) { @last_directions = given }
 }
 
+// What the answers so far would be, once this one had been given.
+pub fn Call.observations_after(self, given: Observation) -> List<Observation> {
+  if @has_answered(given.question) {
+    with_replaced(@observations, given)
+  } else {
+    @observations + [given]
+  }
+}
+
 // Answers the question that's being asked, if there is one.
 pub fn Call.answer(edit self, answer: Answer) {
   claim match (old self).step() {
+    :ask(question) if old @has_answered(question) =>
+      @observations == with_replaced(old @observations, Observation { question, answer })
     :ask(question) => @observations == old @observations + [Observation { question, answer }]
     else => identical(self, old self)
   }
 
-  claim @is_cut_short == old @is_cut_short
+  // A second look is recorded with the answer that it replaced, so there's never a third.
+  claim if (old self).step() is :ask(question) and old @has_answered(question) {
+    any first in old @observations {
+      first.question == question
+        and @second_looks
+          == old @second_looks + [SecondLook { first, answer_count: @observations.size }]
+    }
+  } else {
+    @second_looks == old @second_looks
+  }
+
+  claim if (old self).step() is :ask(question) { @last_answered() == question }
+  claim @is_cut_short == old @is_cut_short and @is_double_checking == old @is_double_checking
   claim @has_doubt()
     == if (old self).step() == :ask(:garage_check) {
       answer == :cant_tell
@@ -248,7 +335,11 @@ pub fn Call.answer(edit self, answer: Answer) {
 
   claim if answer == :cant_tell {
     every system: System {
-      fits(system, @observations) == fits(system, old @observations)
+      if fits(system, old @observations) {
+        fits(system, @observations)
+      } else {
+        old @is_asking_again() or not fits(system, @observations)
+      }
     }
   }
 
@@ -266,7 +357,12 @@ pub fn Call.answer(edit self, answer: Answer) {
   }
 
   :ask(question) = @step() else return
-  @observations.push(Observation { question, answer })
+  answered = @observations_after(Observation { question, answer })
+  if @observations.first_where(seen => seen.question == question) is some(first) {
+    @second_looks.push(SecondLook { first, answer_count: @observations.size })
+  }
+
+  @observations = answered
   @is_rerouted = false
   if question == :garage_check { @is_doubt_taken_back = false }
   @is_called_out = false
@@ -283,6 +379,8 @@ pub fn Call.answer(edit self, answer: Answer) {
 // Changes an earlier answer. The others stay, so that the caller needn't walk round again.
 pub fn Call.correct(edit self, question: Question, answer: Answer) {
   claim if old @has_danger() { identical(self, old self) }
+
+  claim @second_looks == old @second_looks and @is_double_checking == old @is_double_checking
 
   // That one answer changes, and every other keeps its place.
   claim @observations.size == old @observations.size
@@ -335,7 +433,7 @@ pub fn Call.correct(edit self, question: Question, answer: Answer) {
 // This works as a correction does, though it changes no answer.
 pub fn Call.set_double_checking(edit self, is_on: Bool) {
   claim if old @has_danger() { identical(self, old self) } else { @is_double_checking == is_on }
-  claim @observations == old @observations
+  claim @observations == old @observations and @second_looks == old @second_looks
   claim @has_danger() == old @has_danger()
   claim @has_doubt() == old @has_doubt() and @is_called_out == old @is_called_out
   claim @last_directions == (@directions() else old @last_directions)
@@ -360,16 +458,21 @@ pub fn Call.can_go_back(self) -> Bool {
   not @has_danger() and (@is_cut_short or not @observations.is_empty())
 }
 
-// Resumes a call that was cut short, or else takes back the last answer.
+// Resumes a call that was cut short, or else takes back the latest answer.
 pub fn Call.go_back(edit self) {
   claim if old @has_danger() { identical(self, old self) }
   claim @has_danger() == old @has_danger()
   claim @has_doubt() == old @has_doubt()
   claim old @has_danger() or not @is_cut_short
+  claim @is_double_checking == old @is_double_checking
   claim if old @has_danger() or old @is_cut_short or old @observations.is_empty() {
-    @observations == old @observations
+    @observations == old @observations and @second_looks == old @second_looks
+  } else if (old self).latest_look() is some(at) {
+    @observations == with_replaced(old @observations, (old @second_looks)[at].first)
+      and @second_looks == (old @second_looks)[..at] + (old @second_looks)[at + 1..]
   } else {
     @observations == (old @observations)[..old @observations.size - 1]
+      and @second_looks == old @second_looks
   }
 
   claim if old @can_go_back() {
@@ -381,6 +484,8 @@ pub fn Call.go_back(edit self) {
   @is_called_out = false
   if @is_cut_short {
     @is_cut_short = false
+  } else if @latest_look() is some(at) {
+    @observations = with_replaced(@observations, @second_looks.remove(at).first)
   } else {
     taken_back = @observations.pop()
     if taken_back == garage_doubt { @is_doubt_taken_back = true }

@@ -137,9 +137,8 @@ test "a caller is called out of a garage that's in doubt, if they're in it" (pre
     before = copy call
     apply(edit call, press)
     is_in_doubt = call.on_record().has(garage_doubt) and not call.has_danger()
-    if not is_in_doubt or press == :back or call.observations.size > before.observations.size {
-      is_due_out = false
-    }
+    is_answer = press is :answer(_) and before.step() is :ask(_)
+    if not is_in_doubt or press == :back or is_answer { is_due_out = false }
 
     if is_in_doubt and is_inside { is_due_out = true }
 

@@ -13,6 +13,16 @@ pub fn Observation.rules_out(self, system: System) -> Bool {
 
 pub fn Observation.summary(self) -> Text { "{@question.subject} ({@answer.label.lower_ascii()})" }
 
+// The same answers, with a new one in the place of the one to its question.
+pub fn with_replaced(observations: [Observation], newer: Observation) -> List<Observation> {
+  claim result.size == observations.size
+  claim every at, was in observations {
+    result[at] == if was.question == newer.question { newer } else { was }
+  }
+
+  observations.map(seen => if seen.question == newer.question { newer } else { seen })
+}
+
 pub fn fits(system: System, observations: [Observation]) -> Bool {
   observations.all(seen => not seen.rules_out(system))
 }

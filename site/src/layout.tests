@@ -1,5 +1,5 @@
 import test_tabs { BrowserTab, css }
-import ./helpers { give, open_call }
+import ./helpers { give, open_call, open_double_checked }
 
 with test_tabs
 
@@ -20,6 +20,22 @@ test "the question, its answers, the possibilities and the alarm are in view tog
 
     give(tab, "?")
     expect not tab.overflows_horizontally(css("html"))
+  }
+}
+
+test "a second look comes into view, and its longer words move no button" {
+  set_time_limit(120s)
+  (width, height) = each((390, 760), (1280, 720))
+  tab = open_double_checked("nnyyynn?")
+  tab.resize(width, height)
+  buttons = tab.bounding_box(css(".answers"))
+  expect not buttons.overlaps(tab.bounding_box(css(".possibilities")))
+  expect not tab.bounding_box(css(".double-check")).overlaps(tab.bounding_box(css(".route")))
+  for _ in 0..2 {
+    tab.scroll_by(css(".top-bar"), 0.0, 2000.0)
+    tab.press("y")
+    expect tab.has_text(css(".script"), "Second look")
+    expect tab.bounding_box(css(".answers")).y == buttons.y
   }
 }
 

@@ -6,10 +6,10 @@ q { font-family: var(--font-spoken) }
 .directions, .staying {
   display: flex;
   align-items: center;
-  min-height: 44px;
+  min-height: 52px;
   gap: 14px;
   margin: 0;
-  padding: 10px 28px;
+  padding: 2px 28px;
   line-height: 1.3;
 }
 .staying { border-bottom: 1px solid var(--border); color: var(--muted-foreground); font-size: .9rem }
@@ -41,7 +41,7 @@ small { color: var(--muted-foreground); font-size: .8rem }
 footer { display: flex; align-items: center; justify-content: space-between; gap: 8px; padding: 10px 20px }
 
 @media (max-width: 640px) {
-  .directions, .staying { min-height: 54px; padding: 6px 14px; gap: 10px }
+  .directions, .staying { min-height: 64px; padding: 3px 14px; gap: 10px; line-height: 1.2 }
   .directions { font-size: 1rem }
   .script { padding: 10px 14px 8px }
   h2 { min-height: 3lh; margin-top: 2px; font-size: 1.35rem }

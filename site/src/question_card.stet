@@ -1,13 +1,14 @@
 // The one question that the dispatcher reads aloud, with a button for each answer.
 import icons { Icon }
+import ./call { Call }
 import ./desk
 import ./drawings/drawing { Drawing }
-import ./evidence { Observation }
+import ./evidence { Observation, remaining }
 import ./keys { KeyHint }
-import ./questions { Answer, Question, hint, wording }
+import ./questions { Answer, Question, hint, second_look_words, wording }
 
 pub view QuestionCard(question: Question) {
-  live say_first = desk.current.to_say().map(directions => directions.words).join(" ")
+  live say_first = words_before_question(desk.current)
 
   <section class="panel question" class.safety={question.is_safety_check()} aria-label="Question">
     <div aria-live="polite">
@@ -21,7 +22,13 @@ pub view QuestionCard(question: Question) {
           <p class="eyebrow reminder">"Read this check aloud first"</p>
         } else {
           <p class="eyebrow">
-            if question.is_safety_check() { "Safety check" } else { {question.place.label} }
+            if question.is_safety_check() {
+              "Safety check"
+            } else if desk.is_second_look {
+              "Second look"
+            } else {
+              {question.place.label}
+            }
             " · Read aloud"
           </p>
         }
@@ -54,6 +61,12 @@ pub view QuestionCard(question: Question) {
   </section>
 }
 
+fn words_before_question(call: Call) -> Text {
+  var sentences: List<Str> = call.to_say().map(directions => directions.words)
+  if call.is_asking_again() { sentences.push(second_look_words) }
+  sentences.join(" ")
+}
+
 // After the first of several quick clicks, the rest would answer questions that nobody has read.
 // A button that's pressed from the keyboard has a count of 0.
 fn is_an_answer(click: PointerEvent) -> Bool { click.click_count <= 1 }
@@ -80,6 +93,6 @@ fn effect_of(choice: Observation) -> Text {
     }
   }
 
-  left = desk.possible.count(system => not choice.rules_out(system))
+  left = remaining(desk.current.observations_after(choice)).size
   if left > 1 and left == desk.possible.size { "keeps all {left}" } else { "leaves {left}" }
 }

@@ -22,6 +22,9 @@ pub table Directions | words: Str {
   come_out           | "To be safe, please come out of the garage now, and stay out."
 }
 
+// What's said after any directions, when a sign is asked about again.
+pub const second_look_words = "I'd like to check one answer again."
+
 // Where a caller can stand. The garage has two spots, since nobody goes in until it's found safe.
 pub type Spot = anywhere | by_meter | at_entrance | in_garage
 

@@ -15,6 +15,7 @@ test "no question, hint or direction has a hands-on word" {
   }
 
   for directions in Directions.all { expect is_hands_off(directions.words) }
+  expect is_hands_off(second_look_words)
 }
 
 test "words that would put a hand on the equipment are caught" {
@@ -36,6 +37,7 @@ const careful_phrases: List<Str> = [
   "main breaker panel",
   "don't go closer to check",
   "don't go in to check",
+  "i'd like to check one answer again",
   "bulges or has split",
   "follow its thick cable with your eyes",
 ]
@@ -75,6 +77,7 @@ test "every question, hint and direction keeps to the known words" {
   }
 
   for directions in Directions.all { expect unknown_words(directions.words) == [] }
+  expect unknown_words(second_look_words) == []
 }
 
 test "a hands-on sentence is caught even if it has no banned word" {

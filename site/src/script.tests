@@ -2,7 +2,7 @@
 // it can be followed, or answered, without opening a cover or touching a switch. No list of words
 // can tell that "Is there a label in the box?" breaks that rule, so check any new sentence in the
 // same way before you copy it here. Check too that a yes still means that the sign is there.
-import ./questions { Directions, Question, hint, wording }
+import ./questions { Directions, Question, hint, second_look_words, wording }
 
 const reviewed_questions = """
   first_check
@@ -68,4 +68,5 @@ test "every question and hint is worded as it was when it was reviewed" {
 
 test "every direction is worded as it was when it was reviewed" {
   expect Directions.all.map(it => "{it.name}: {it.words}").join("\n") == reviewed_directions
+  expect second_look_words == "I'd like to check one answer again."
 }

@@ -1,6 +1,7 @@
 // What the inspection slip finds, apart from how it's laid out.
 import ./call { Call, garage_doubt }
 import ./evidence { Observation, close_types, fits, is_close, remaining, verdict }
+import ./questions { Answer }
 import ./systems { Arrangement, Backup, System }
 
 pub table Outcome    | stamp: Str {
@@ -15,8 +16,9 @@ pub fn Outcome.named(self) -> System? {
   if self is :confirmed(system) | :identified(system) { system } else { none }
 }
 
-// An observation, and the types that it was the first to rule out.
-pub data Line { seen: Observation, ruled_out: List<System> }
+// An observation, the types that it was the first to rule out, and any answer that it replaced at a
+// second look.
+pub data Line { seen: Observation, ruled_out: List<System>, first_answer: Answer? }
 
 pub type Slip {
   pub readonly outcome: Outcome,
@@ -28,7 +30,7 @@ pub type Slip {
 }
 
 pub fn Slip.of(call: Call) -> Slip {
-  claim result.lines == lines_for(call.on_record())
+  claim result.lines == lines_for(call)
   claim result.lines.map(line => line.seen)
     == if call.has_doubt() and not call.has_answered(:garage_check) {
       call.observations + [garage_doubt]
@@ -75,13 +77,13 @@ pub fn Slip.of(call: Call) -> Slip {
     possible: remaining(call.observations),
     close,
     lone_answers: call.observations.filter(seen => seen.is_lone(call.observations)),
-    lines: lines_for(call.on_record()),
+    lines: lines_for(call),
     is_cut_short: call.is_cut_short,
   }
 }
 
-fn lines_for(observations: [Observation]) -> List<Line> {
-  claim result.map(line => line.seen) == observations
+fn lines_for(call: Call) -> List<Line> {
+  claim result.map(line => line.seen) == call.on_record()
 
   // A line lists only types that it really rules out, and every type that's gone is on some line.
   claim every line in result {
@@ -89,14 +91,15 @@ fn lines_for(observations: [Observation]) -> List<Line> {
   }
 
   claim every system: System {
-    fits(system, observations) or any line in result { line.ruled_out.has(system) }
+    fits(system, call.on_record()) or any line in result { line.ruled_out.has(system) }
   }
 
+  observations = call.on_record()
   var lines = List<Line>()
   for at, seen in observations {
     ruled_out =
       System.all.filter(system => fits(system, observations[..at]) and seen.rules_out(system))
-    lines.push(Line { seen, ruled_out })
+    lines.push(Line { seen, ruled_out, first_answer: call.first_answer(seen.question) })
   }
 
   lines

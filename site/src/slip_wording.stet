@@ -65,8 +65,17 @@ fn row_for(line: Line) -> Row {
   Row {
     subject: line.seen.question.subject,
     place: line.seen.question.place.label,
-    answer: line.seen.answer.label,
+    answer: answer_given(line),
     effect: effect(line),
+  }
+}
+
+fn answer_given(line: Line) -> Text {
+  latest = line.seen.answer
+  match line.first_answer {
+    none => latest.label
+    some(first) if first == latest => "{latest.label} (asked twice)"
+    some(first) => "{latest.label} (first said {first.label})"
   }
 }
 

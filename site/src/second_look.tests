@@ -1,0 +1,113 @@
+// What the page does when Double-check is on, and the answers leave no type.
+import test_tabs { BrowserTab, css, wait }
+import ./helpers {
+  column, copied_text, give, open_call, open_double_checked, possible_on, question_on, said_on,
+}
+
+with test_tabs
+
+const again = "I'd like to check one answer again."
+const back_to_meter = "That changes things. Could you go back to the meter for a moment?"
+const back_in = "Please walk back into the garage, and stand a few steps from the equipment."
+
+fn looks_again_at(tab: BrowserTab, sign: Str) -> Bool {
+  tab.texts(css(".script .eyebrow")) == ["Second look · Read aloud"]
+    and question_on(tab).contains(sign)
+}
+
+fn answers_on(tab: BrowserTab) -> List<Text> { tab.texts(css(".log [aria-pressed=true]")) }
+
+test "second looks go upward, and catch a missed label" {
+  tab = open_double_checked("nnyyyny")
+  expect looks_again_at(tab, "roof") and possible_on(tab) == "" and said_on(tab) == [again]
+  expect tab.name_of(css(".question figure > svg")) == "Drawing: Solar panels on the roof"
+  expect tab.texts(css(".answers small")) == ["leaves 0", "leaves 1", "leaves 1"]
+  give(tab, "y")
+  expect looks_again_at(tab, "red label")
+  expect tab.texts(css(".answers small")) == ["leaves 2", "leaves 0", "leaves 2"]
+  for pressed in ["y", "n"] { tab.press(pressed) }
+  expect possible_on(tab) == "A3 B3" and tab.is_visible("Read this check aloud first")
+  wait(2s)
+  give(tab, "nnyn")
+  expect tab.texts(css(".headline, .stamp")) == ["Type B3: Add-on Island", "Confirmed"]
+  expect column(tab, 3) == [
+    "No",
+    "Yes (first said No)",
+    "Yes",
+    "Yes",
+    "Yes",
+    "No",
+    "Yes (asked twice)",
+    "No",
+    "No",
+    "Yes",
+    "No",
+  ]
+  expect column(tab, 4)[1] == "Rules out C1, C2, C3"
+  expect copied_text(tab).contains("Red SOLAR label (yes (first said no)). Rules out C1, C2, C3.")
+}
+
+test "when they run out the slip says Recheck, and undoing one restores the first answer" {
+  tab = open_double_checked("nnyyynyyn")
+  expect tab.texts(css(".stamp")) == ["Recheck"]
+  expect column(tab, 3)
+    == ["No", "No (asked twice)", "Yes", "Yes", "Yes", "No", "Yes (asked twice)"]
+  tab.press("backspace")
+  expect looks_again_at(tab, "red label")
+  give(tab, "?")
+  expect possible_on(tab) == "A3 B3" and answers_on(tab)[1] == "Can't tell"
+  tab.reload()
+  tab.click("Back")
+  expect answers_on(tab)[1] == "No" and possible_on(tab) == "" and looks_again_at(tab, "red label")
+  expect said_on(tab) == ["{back_to_meter} {again}"]
+  tab.click("Back")
+  expect looks_again_at(tab, "roof") and answers_on(tab).size == 7
+  tab.click("Back")
+  expect question_on(tab).contains("roof") and not looks_again_at(tab, "roof")
+}
+
+test "a second look can send the caller back to the meter, and the next sign into the garage" {
+  tab = open_double_checked("nnyyynnny")
+  expect looks_again_at(tab, "the same box") and said_on(tab) == [again]
+  give(tab, "y")
+  expect looks_again_at(tab, "red label") and said_on(tab) == ["{back_to_meter} {again}"]
+  give(tab, "y")
+  expect possible_on(tab) == "A3" and said_on(tab) == [back_in]
+  expect question_on(tab).contains("two boxes")
+}
+
+test "a second look keeps a doubtful caller out, outlasts an early end, and needs the switch" {
+  stay_out = "To be safe, stay out of the garage. Just tell me what you can see from there."
+  tab = open_double_checked("nnyyynn?y")
+  expect looks_again_at(tab, "the same box") and said_on(tab) == ["{stay_out} {again}"]
+  card = tab.texts(css(".question"))
+  tab.click("End the call here")
+  expect tab.texts(css(".stamp")) == ["Recheck"]
+  expect tab.has_text(css(".notes"), "The caller didn't rule out smoke")
+  tab.click("Resume the call")
+  expect tab.texts(css(".question")) == card
+  tab.click("Double-check")
+  expect tab.texts(css(".stamp")) == ["Recheck"] and column(tab, 1).size == 9
+}
+
+test "a caller who grows unsure during a second look is told to come out first" {
+  tab = open_double_checked("nnyyynnny")
+  tab.click("Smoke, hissing or swelling in the garage: Can't tell")
+  expect said_on(tab) == ["To be safe, please come out of the garage now, and stay out. {again}"]
+}
+
+test "a correction changes only the new answer, and brings no third look" {
+  tab = open_double_checked("nnyyynyyy")
+  tab.click("Red SOLAR label: No")
+  expect tab.texts(css(".stamp")) == ["Recheck"] and column(tab, 3)[1] == "No (asked twice)"
+  tab.click("Red SOLAR label: Can't tell")
+  tab.click("End the call here")
+  expect column(tab, 3)[1] == "Can't tell (first said No)"
+}
+
+test "turning the switch on brings second looks at answers that already clash" {
+  tab = open_call("nyyn")
+  tab.click("Red SOLAR label: No")
+  tab.click("Double-check")
+  expect looks_again_at(tab, "marked BATTERY")
+}
