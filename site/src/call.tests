@@ -1,4 +1,4 @@
-import ./helpers { call_with }
+import ./helpers { Press, apply, call_with, presses_for }
 import ./signs { presence }
 import ./slip { Slip }
 import ./slip_wording { doubt_note, notes_for_van, observation_rows }
@@ -30,6 +30,23 @@ test "each type is found, whatever is said of the signs that vary" {
   }
 
   expect call.step() == :conclude(:identified(actual))
+}
+
+test "double-checking confirms each type, even after a mistake that a second look puts right" {
+  actual = each(System.all)
+  where_it_varies = each(Answer.all)
+  mistaken = each(Question.all)
+  var call = Call(is_double_checking: true)
+  while call.step() is :ask(question) {
+    is_mistake = question == mistaken and not call.is_asking_again()
+    call.answer(match presence(question, actual) {
+      :present => if is_mistake { :no } else { :yes }
+      :absent => if is_mistake { :yes } else { :no }
+      :varies => if question.is_safety_check() { :no } else { where_it_varies }
+    })
+  }
+
+  expect Slip.of(call).outcome == :confirmed(actual)
 }
 
 test "a correction keeps the later answers, and can reopen a question at the meter" {
@@ -65,32 +82,6 @@ test "correcting a safety check to yes ends the call for good" {
   expect call.step() == :get_away
 }
 
-type Press =
-  | answer(Answer)
-  | correct(row: u8, answer: Answer)
-  | recheck(is_safe: Bool)
-  | back
-  | end
-  | turn_switch
-
-fn apply(edit call: Call, press: Press) {
-  match press {
-    :answer(answer) => call.answer(answer)
-    :correct(row, answer) => {
-      if call.observations.is_empty() { return }
-      call.correct(asked(call)[Int(row) % call.observations.size], answer)
-    }
-    :recheck(is_safe) => call.correct(:garage_check, if is_safe { :no } else { :cant_tell })
-    :back => call.go_back()
-    :end => call.cut_short()
-    :turn_switch => call.set_double_checking(not call.is_double_checking)
-  }
-}
-
-fn presses_for(answers: Str) -> List<Press> {
-  call_with(answers).observations.map(seen => Press.answer(seen.answer))
-}
-
 // Moves the caller as the card says to, if it does, and checks where that leaves them.
 fn follow_card(call: Call, edit standing: Spot) {
   for given in call.to_say() { standing = leads_to(given) }
@@ -99,7 +90,7 @@ fn follow_card(call: Call, edit standing: Spot) {
 
 test "a caller who moves only when told to is always in the right place" (presses: List<Press>) {
   var call = Call(), standing = Spot.anywhere
-  for press in presses_for(each("", "nynnn", "n??????n?", "n????????")) + presses {
+  for press in presses_for(each("", "nynnn", "n??????n?", "n????????", "*nnyyynnnyy")) + presses {
     apply(edit call, press)
     follow_card(call, edit standing)
   }
@@ -107,7 +98,7 @@ test "a caller who moves only when told to is always in the right place" (presse
 
 test "the slip has a doubt just when that was the last word on the garage" (presses: List<Press>) {
   var call = Call(), is_unsure = false
-  for press in presses_for(each("nyyyn?", "nynnnn", "n????????")) + presses {
+  for press in presses_for(each("nyyyn?", "nynnnn", "n????????", "*nnyyynn?yy")) + presses {
     apply(edit call, press)
     if call.observations.first_where(seen => seen.question == :garage_check) is some(listed) {
       is_unsure = listed.answer == :cant_tell
@@ -133,7 +124,8 @@ fn is_inside_after(words: Str, was_inside: Bool) -> Bool {
 
 test "a caller is called out of a garage that's in doubt, if they're in it" (presses: List<Press>) {
   var call = Call(), is_inside = false, is_due_out = false
-  for press in presses_for(each("nynnnnn", "nynnn?n", "nynnnn", "n??????n?")) + presses {
+  for press in presses_for(each("nynnnnn", "nynnn?n", "nynnnn", "n??????n?", "*nnyyynnny"))
+      + presses {
     before = copy call
     apply(edit call, press)
     is_in_doubt = call.on_record().has(garage_doubt) and not call.has_danger()

@@ -9,10 +9,37 @@ table answer_for(letter: u8) -> Answer {
   else => :cant_tell
 }
 
-pub fn call_with(answers: Str, is_double_checking: Bool = false) -> Call {
-  var call = Call(is_double_checking: is_double_checking)
+pub fn call_with(answers: Str) -> Call {
+  var call = Call()
   for letter in answers.bytes { call.answer(answer_for(letter)) }
   call
+}
+
+pub type Press =
+  | answer(Answer)
+  | correct(row: u8, answer: Answer)
+  | recheck(is_safe: Bool)
+  | back
+  | end
+  | turn_switch
+
+pub fn apply(edit call: Call, press: Press) {
+  match press {
+    :answer(answer) => call.answer(answer)
+    :correct(row, answer) => {
+      if call.observations.is_empty() { return }
+      call.correct(call.observations[Int(row) % call.observations.size].question, answer)
+    }
+    :recheck(is_safe) => call.correct(:garage_check, if is_safe { :no } else { :cant_tell })
+    :back => call.go_back()
+    :end => call.cut_short()
+    :turn_switch => call.set_double_checking(not call.is_double_checking)
+  }
+}
+
+// A "*" among the answers turns the Double-check switch.
+pub fn presses_for(answers: Str) -> List<Press> {
+  answers.bytes.map(letter => if letter == '*' { Press.turn_switch } else { Press.answer(answer_for(letter)) })
 }
 
 // Each answer is followed by the time that it takes to read the next question.
