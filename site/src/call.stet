@@ -276,13 +276,19 @@ fn Call.directions(self) -> Directions? {
   :ask(next) = @step() else return none
   last = @last_answered() else return :welcome
   is_garage_in_doubt = @observations.has(garage_doubt)
+  way_back: Directions = if is_garage_in_doubt { :back_but_stay_out } else { :back_in }
   match (last.place, next.place) {
     (:start, :meter) => :to_meter
     (:garage, :meter) => :back_to_meter
     (:meter, :meter) if @is_rerouted => :back_to_meter
     (_, :garage) if next == :garage_check => :to_garage
     (_, :garage) if @is_called_out and @last_directions == :come_out => :come_out
-    (:meter, :garage) => if is_garage_in_doubt { :back_but_stay_out } else { :back_in }
+    (:meter, :garage) => way_back
+
+    // The caller was sent to the meter, and is wanted back before they've answered anything there.
+    (_, :garage)
+      if @is_rerouted and (@last_directions == :back_to_meter or @last_directions == way_back) =>
+        way_back
     (_, :garage) if is_garage_in_doubt => if @is_called_out { :come_out } else { :stay_out }
     (_, :garage) if last == :garage_check or @is_rerouted => :step_in
     else => none

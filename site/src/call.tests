@@ -140,3 +140,18 @@ test "a caller is called out of a garage that's in doubt, if they're in it" (pre
     expect said.any(given => given.words.contains("come out")) == is_due_out
   }
 }
+
+// This goes by the words too. "You can go in" and "stay out" don't fetch anyone from the meter.
+test "a caller who's needed at the other place is told to go there" (presses: List<Press>) {
+  var call = Call(), place = Place.start
+  for press in presses_for(each("n", "nynnn?**", "nynnnn**", "*nnyyynn?yy", "*nnyyynnnyy"))
+      + presses {
+    apply(edit call, press)
+    for given in call.to_say() {
+      if given.words.contains("meter") { place = :meter }
+      if given.words.contains("walk") and given.words.contains("garage") { place = :garage }
+    }
+
+    if call.step() is :ask(question) { expect question == :first_check or place == question.place }
+  }
+}
