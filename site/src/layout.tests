@@ -1,5 +1,6 @@
 import test_tabs { BrowserTab, css }
-import ./helpers { give, open_call, open_double_checked }
+import ./questions { Question }
+import ./helpers { column, give, open_call, open_double_checked }
 
 with test_tabs
 
@@ -181,4 +182,44 @@ test "a printout has the slip and none of the controls" {
   expect tab.is_visible(css("button"))
   tab.set_printing(true)
   expect tab.is_visible("Type C3: Solo Island") and not tab.is_visible(css("button"))
+}
+
+// No real call is longer than one in which every sign has had a second look.
+fn add_second_looks(tab: BrowserTab) {
+  signs = Question.all.filter(question => not question.is_safety_check())
+  look = `{"first":{"question":"SIGN","answer":"yes"},"answer_count":14}`
+  looks = signs.map(sign => look.replace("SIGN", sign.name)).join(",")
+  saved = tab.stored(:tab, "call") else panic("nothing was saved")
+  tab.store(:tab, "call", saved.replace(`"second_looks":[`, `"second_looks":[` + looks))
+  tab.reload()
+  expect column(tab, 3).count(cell => cell.has('(')) == signs.size
+}
+
+// A test's tab has no sheets. This is the room that both A4 and Letter have, in half-inch margins.
+const sheet_width = 698
+const sheet_height = 960
+
+test "the longest slips fit one sheet, and the width of a screen" {
+  set_time_limit(120s)
+  (answers, is_emergency) = each(
+    ("nny???????????", false),
+    ("?????????nyny?", false),
+    ("??????????????", false),
+    ("??????????????", true),
+  )
+  tab = open_double_checked(answers)
+  if is_emergency { tab.press("!") }
+  for blank in ["Caller", "Address", "Taken by"] { tab.type(blank, "One line") }
+  if each(false, true) { add_second_looks(tab) }
+  for width in [390, 920, 1280] {
+    tab.resize(width, 760)
+    for part in ["html", ".slip", ".observations"] {
+      expect not tab.overflows_horizontally(css(part))
+    }
+  }
+
+  tab.resize(sheet_width, sheet_height)
+  tab.set_printing(true)
+  expect column(tab, 1).size >= 14 and tab.bounding_box(css(".page")).height <= F64(sheet_height)
+  expect not tab.overflows_horizontally(css(".observations"))
 }

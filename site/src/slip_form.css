@@ -51,6 +51,12 @@ h3::before { content: counter(part) " · " }
 .slip :global(.observations :is(td, th)) { height: auto; padding-block: 4px }
 .slip :global(.observations td:nth-child(3)) { color: var(--pen); font-family: var(--font-typed); font-weight: 700 }
 
+/* A second look's answer wraps, so that it doesn't push its effect off the slip. */
+@media screen and (min-width: 641px) {
+  .slip :global(.observations :is(td, th)) { min-width: 0 }
+  .slip :global(.observations td:nth-child(3)) { box-sizing: content-box; min-width: 11ch; white-space: normal }
+}
+
 .notes { padding-left: 22px }
 .notes li { margin: 2px 0 }
 
@@ -62,7 +68,13 @@ h3::before { content: counter(part) " · " }
   .stamp { margin-top: 8px; font-size: 1.1rem; rotate: -3deg }
 }
 
+/* The longest slip has to fit one sheet, even with a second look in every row. */
 @media print {
-  .slip { gap: 10px; padding: 0 8px; background: none; box-shadow: none; print-color-adjust: exact }
-  .slip :global(.observations :is(td, th)) { padding-block: 1px; font-size: .8rem }
+  .slip { gap: 8px; line-height: 1.3; padding: 0 8px; background: none; box-shadow: none; print-color-adjust: exact }
+  .slip :global(.observations :is(td, th)) { padding: 1px 4px; font-size: .72rem; line-height: 1.25 }
+  .slip :global(.observations td:is(:nth-child(2), :nth-child(3))) { white-space: nowrap }
+  header { padding-bottom: 6px }
+  h3 { margin-bottom: 6px; padding-block: 2px }
+  .headline { font-size: 1.6rem }
+  .findings { row-gap: 6px; margin-top: 8px }
 }
