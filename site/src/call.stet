@@ -1,7 +1,7 @@
 // One call: what has been answered so far, and what comes next.
 import json { Json }
 import ./evidence {
-  Observation, Verdict, could_double_check, could_narrow, fits, is_useful,
+  Observation, Verdict, could_double_check, could_narrow, fits, is_close, is_useful,
   is_useful_to_double_check, verdict, with_replaced,
 }
 import ./questions { Answer, Directions, Place, Question, Spot, leads_to }
@@ -374,12 +374,39 @@ pub fn Call.answer(edit self, answer: Answer) {
   @is_called_out = false
   @note_directions()
 
-  // The garage's check rules nothing out, so the sign that it was asked for is still needed.
-  prove question != :garage_check or every sign: Question {
-    could_narrow(sign, @observations) == could_narrow(sign, old @observations)
+  prove @last_answered() == question
+  prove question != :garage_check or answer == :yes or @is_asking_at(:garage) by {
+    if question == :garage_check { garage_is_still_needed(old self, self, answer) }
+  }
+}
+
+// The garage's check rules nothing out, so the sign that it was asked for is still needed.
+proof fn garage_is_still_needed(before: Call, after: Call, answer: Answer) {
+  require after.observations
+    == before.observations + [Observation { question: :garage_check, answer }]
+  require after.is_double_checking == before.is_double_checking
+  require after.second_looks == before.second_looks
+  require before.step() == :ask(:garage_check)
+  claim after.has_danger() or after.is_cut_short or after.is_asking_at(:garage)
+
+  spec earlier = before.observations
+  spec later = after.observations
+  prove every system: System { fits(system, later) == fits(system, earlier) }
+  prove every system: System { is_close(system, later) == is_close(system, earlier) }
+  prove after.has_a_fit() == before.has_a_fit()
+  prove every sign: Question { could_narrow(sign, later) == could_narrow(sign, earlier) }
+  prove every sign: Question {
+    could_double_check(sign, later) == could_double_check(sign, earlier)
   }
 
-  prove question != :garage_check or @needs_garage()
+  prove every sign: Question { after.wants_sign(sign) == before.wants_sign(sign) }
+  prove every seen in later {
+    after.wants_second_look(seen) == before.wants_second_look(seen)
+  }
+
+  prove after.next_second_look() == before.next_second_look()
+  prove every sign: Question { after.is_worth_asking(sign) == before.is_worth_asking(sign) }
+  prove before.needs_garage() and after.needs_garage()
 }
 
 // Changes an earlier answer. The others stay, so that the caller needn't walk round again.

@@ -11,7 +11,10 @@ data Ticket { call: Call, papers: Paperwork }
 Ticket is Json
 
 fn Ticket.blank(is_double_checking: Bool = false) -> Ticket {
-  Ticket { call: Call(is_double_checking: is_double_checking), papers: Paperwork { began_at: Moment.from_ms(0) } }
+  Ticket {
+    call: Call(is_double_checking: is_double_checking),
+    papers: Paperwork { began_at: Moment.from_ms(0) },
+  }
 }
 
 // The call outlasts a reload, but a caller's name and address go when the tab is closed.

@@ -34,10 +34,15 @@ pub fn remaining(observations: [Observation]) -> List<System> {
   System.all.filter(system => fits(system, observations))
 }
 
+pub spec fn is_ruled_out_twice(system: System, observations: [Observation]) -> Bool {
+  observations.count(seen => seen.rules_out(system)) >= 2
+}
+
 // Exactly one answer rules the type out, so it would fit if that one were mistaken.
 pub fn is_close(system: System, observations: [Observation]) -> Bool {
-  claim if result { not fits(system, observations) }
+  claim result == (not fits(system, observations) and not is_ruled_out_twice(system, observations))
 
+  proof count_range(observations, seen => seen.rules_out(system))
   observations.count(seen => seen.rules_out(system)) == 1
 }
 

@@ -39,7 +39,11 @@ pub fn apply(edit call: Call, press: Press) {
 
 // A "*" among the answers turns the Double-check switch.
 pub fn presses_for(answers: Str) -> List<Press> {
-  answers.bytes.map(letter => if letter == '*' { Press.turn_switch } else { Press.answer(answer_for(letter)) })
+  answers.bytes.map(letter => if letter == '*' {
+    Press.turn_switch
+  } else {
+    Press.answer(answer_for(letter))
+  })
 }
 
 // Each answer is followed by the time that it takes to read the next question.

@@ -1,29 +1,51 @@
 // What the rules add up to, for a caller and the van. Nothing here runs, and all of it is proved.
-import ./call { Call }
-import ./evidence { Observation, are_true_of, could_narrow, fits, is_close, is_useful, verdict }
+import ./call { Call, garage_doubt }
+import ./evidence {
+  Observation, are_true_of, could_double_check, could_narrow, fits, fits_or_is_close, is_close,
+  is_useful, verdict,
+}
 import ./questions { Answer, Question }
 import ./signs { separates }
 import ./slip { Slip }
 import ./slip_wording { doubt_note, keep_away_note, notes_for_van, stays_live_note }
 import ./systems { System }
 
-// This is what `Call.answer` claims to do.
+// This is what `Call.answer` claims to do, except at a second look.
 spec fn is_one_answer_later(before: Call, after: Call, answer: Answer) -> Bool {
   before.step() is :ask(question)
     and after.observations == before.observations + [Observation { question, answer }]
+    and after.is_double_checking == before.is_double_checking
 }
 
-// No answer in the garage sends the caller back out to the meter.
+// No answer in the garage sends the caller back out to the meter, unless Double-check is on and
+// the answer leaves no type.
 pub proof fn nobody_walks_back(before: Call, after: Call, answer: Answer) {
   require is_one_answer_later(before, after, answer)
+  require not after.is_double_checking or after.has_a_fit()
   claim if before.step() is :ask(asked) and asked.place == :garage and after.step() is :ask(next) {
     next.place == :garage
   }
+
+  // An answer only ever takes types away, so it can't make a sign worth asking about.
+  spec earlier = before.observations
+  spec later = after.observations
+  prove every system: System { fits(system, earlier) or not fits(system, later) }
+  prove every system: System {
+    fits_or_is_close(system, earlier) or not fits_or_is_close(system, later)
+  }
+
+  prove every sign: Question { could_narrow(sign, earlier) or not could_narrow(sign, later) }
+  prove every sign: Question {
+    could_double_check(sign, earlier) or not could_double_check(sign, later)
+  }
+
+  prove every sign: Question { before.wants_sign(sign) or not after.wants_sign(sign) }
+  prove not after.is_asking_again()
 }
 
-// No answer to the question that's being asked rules out every type. Only a correction can.
+// With Double-check off, no answer rules out every type. Only a correction can.
 pub proof fn no_answer_is_a_dead_end(before: Call, after: Call, answer: Answer) {
-  require is_one_answer_later(before, after, answer)
+  require is_one_answer_later(before, after, answer) and not before.is_double_checking
   claim verdict(before.observations) == :none_fits or verdict(after.observations) != :none_fits
 
   if before.step() is :ask(question) {
@@ -51,6 +73,17 @@ pub proof fn a_clear_view_settles_it(call: Call, actual: System) {
 
   if call.step() is :conclude(_) and not call.is_cut_short {
     prove fits(actual, call.observations)
+    prove call.has_a_fit()
+    prove every sign: Question {
+      could_double_check(sign, call.observations) or not could_narrow(sign, call.observations)
+    }
+
+    prove every sign: Question {
+      call.has_answered(sign) or not could_narrow(sign, call.observations)
+    } by {
+      prove not call.wants_sign(sign)
+    }
+
     prove every rival: System { rival == actual or not fits(rival, call.observations) } by {
       rival_is_ruled_out(call.observations, actual, rival)
     }
@@ -83,6 +116,16 @@ pub proof fn the_van_is_warned(call: Call) {
   claim if call.has_danger() { notes == [keep_away_note] }
   claim if is_safety_in_doubt(call) and not call.has_danger() { notes.has(doubt_note) }
   claim if could_have_backup(call) and not call.has_danger() { notes.has(stays_live_note) }
+
+  spec slip = Slip.of(call)
+  prove slip.lines.map(line => line.seen) == call.on_record()
+  prove every seen in call.on_record() {
+    any line in slip.lines { line.seen == seen }
+  }
+
+  prove every line in slip.lines { call.on_record().has(line.seen) }
+  prove every seen in call.observations { call.on_record().has(seen) }
+  prove not call.has_doubt() or call.on_record().has(garage_doubt)
 }
 
 spec fn is_safety_in_doubt(call: Call) -> Bool {

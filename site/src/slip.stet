@@ -1,6 +1,8 @@
 // What the inspection slip finds, apart from how it's laid out.
 import ./call { Call, garage_doubt }
-import ./evidence { Observation, close_types, fits, is_close, remaining, verdict }
+import ./evidence {
+  Observation, close_types, fits, is_close, is_ruled_out_twice, remaining, verdict,
+}
 import ./questions { Answer }
 import ./systems { Arrangement, Backup, System }
 
@@ -30,7 +32,7 @@ pub type Slip {
 }
 
 pub fn Slip.of(call: Call) -> Slip {
-  claim result.lines == lines_for(call)
+  claim result.lines == lines_for(call.on_record(), call)
   claim result.lines.map(line => line.seen)
     == if call.has_doubt() and not call.has_answered(:garage_check) {
       call.observations + [garage_doubt]
@@ -59,7 +61,7 @@ pub fn Slip.of(call: Call) -> Slip {
   // It's confirmed exactly when every other type is ruled out by at least two answers.
   claim if result.outcome.named() is some(named) {
     (result.outcome == :confirmed(named)) == every other: System {
-      other == named or call.observations.count(seen => seen.rules_out(other)) >= 2
+      other == named or is_ruled_out_twice(other, call.observations)
     }
   }
 
@@ -77,13 +79,13 @@ pub fn Slip.of(call: Call) -> Slip {
     possible: remaining(call.observations),
     close,
     lone_answers: call.observations.filter(seen => seen.is_lone(call.observations)),
-    lines: lines_for(call),
+    lines: lines_for(call.on_record(), call),
     is_cut_short: call.is_cut_short,
   }
 }
 
-fn lines_for(call: Call) -> List<Line> {
-  claim result.map(line => line.seen) == call.on_record()
+fn lines_for(observations: [Observation], call: Call) -> List<Line> {
+  claim result.map(line => line.seen) == observations
 
   // A line lists only types that it really rules out, and every type that's gone is on some line.
   claim every line in result {
@@ -91,10 +93,9 @@ fn lines_for(call: Call) -> List<Line> {
   }
 
   claim every system: System {
-    fits(system, call.on_record()) or any line in result { line.ruled_out.has(system) }
+    fits(system, observations) or any line in result { line.ruled_out.has(system) }
   }
 
-  observations = call.on_record()
   var lines = List<Line>()
   for at, seen in observations {
     ruled_out =

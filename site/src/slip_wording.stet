@@ -143,6 +143,12 @@ pub fn notes_for_van(slip: Slip) -> List<Text> {
 fn any_has_backup(systems: [System]) -> Bool { systems.any(system => system.backup != :no_backup) }
 
 fn is_safety_confirmed(slip: Slip) -> Bool {
+  claim result
+    == (any line in slip.lines { line.seen.question.is_safety_check() }
+      and every line in slip.lines {
+        not line.seen.question.is_safety_check() or line.seen.answer == :no
+      })
+
   checks = slip.lines.filter(line => line.seen.question.is_safety_check())
   not checks.is_empty() and checks.all(line => line.seen.answer == :no)
 }
