@@ -149,12 +149,14 @@ pub proof fn cant_tell_eliminates_nothing(observations: [Observation], system: S
 
 // Whether a caller who has this type could give these answers without making a mistake.
 pub spec fn are_true_of(actual: System, observations: [Observation]) -> Bool {
-  every seen in observations {
-    match presence(seen.question, actual) {
-      :present => seen.answer != :no
-      :absent => seen.answer != :yes
-      :varies => true
-    }
+  every seen in observations { is_true_of(actual, seen) }
+}
+
+pub spec fn is_true_of(actual: System, seen: Observation) -> Bool {
+  match presence(seen.question, actual) {
+    :present => seen.answer != :no
+    :absent => seen.answer != :yes
+    :varies => true
   }
 }
 

@@ -2,7 +2,7 @@
 import ./call { Call, garage_doubt }
 import ./evidence {
   Observation, are_true_of, could_double_check, could_narrow, fits, fits_or_is_close, is_close,
-  is_useful, verdict,
+  is_ruled_out_twice, is_true_of, is_useful, is_useful_to_double_check, verdict,
 }
 import ./questions { Answer, Question }
 import ./signs { separates }
@@ -140,4 +140,118 @@ spec fn could_have_backup(call: Call) -> Bool {
     system.backup != :no_backup
       and (fits(system, call.observations) or is_close(system, call.observations))
   }
+}
+
+// One mistaken answer can't get a wrong type confirmed, or cost the van its warning.
+pub proof fn one_mistake_does_no_harm(call: Call, actual: System) {
+  require call.observations.count(seen => not is_true_of(actual, seen)) <= 1
+
+  spec slip = Slip.of(call)
+  claim if slip.outcome is :confirmed(named) { named == actual }
+  claim if actual.backup != :no_backup and not call.has_danger() {
+    notes_for_van(slip).has(stays_live_note)
+  }
+
+  count_same(
+    call.observations,
+    seen => not is_true_of(actual, seen),
+    seen => seen.rules_out(actual),
+  )
+  prove not is_ruled_out_twice(actual, call.observations)
+  prove fits_or_is_close(actual, call.observations)
+  the_van_is_warned(call)
+}
+
+// With Double-check on or off, a caller who makes no mistake gets no second look or walk back.
+pub proof fn true_answers_lead_straight_on(
+  before: Call,
+  after: Call,
+  answer: Answer,
+  actual: System,
+) {
+  require is_one_answer_later(before, after, answer) and are_true_of(actual, after.observations)
+  claim not after.is_asking_again()
+  claim if before.step() is :ask(asked) and asked.place == :garage and after.step() is :ask(next) {
+    next.place == :garage
+  }
+
+  prove fits(actual, after.observations)
+
+  nobody_walks_back(before, after, answer)
+}
+
+spec fn tells_every_sign(observations: [Observation]) -> Bool {
+  every seen in observations { seen.question.is_safety_check() or seen.answer != :cant_tell }
+}
+
+// With Double-check on, a caller who sees everything rightly and finishes has their type confirmed.
+pub proof fn double_checking_confirms_it(call: Call, actual: System) {
+  require are_true_of(actual, call.observations) and tells_every_sign(call.observations)
+  require call.is_double_checking and call.step() is :conclude(_) and not call.is_cut_short
+  claim Slip.of(call).outcome == :confirmed(actual)
+
+  prove fits(actual, call.observations)
+  prove call.has_a_fit()
+  prove every sign: Question {
+    call.has_answered(sign) or not could_double_check(sign, call.observations)
+  } by {
+    prove not call.wants_sign(sign)
+  }
+
+  prove every rival: System {
+    rival == actual or not fits_or_is_close(rival, call.observations)
+  } by {
+    rival_is_not_close(call.observations, actual, rival)
+  }
+
+  prove Slip.of(call).outcome.named() == actual
+}
+
+// Two signs separate any two types, and both are asked about while the rival fits or is close.
+proof fn rival_is_not_close(observations: [Observation], actual: System, rival: System) {
+  require fits(actual, observations) and tells_every_sign(observations)
+  require every question: Question {
+    observations.any(seen => seen.question == question)
+      or not could_double_check(question, observations)
+  }
+
+  claim rival == actual or not fits_or_is_close(rival, observations)
+
+  if rival == actual or not fits_or_is_close(rival, observations) { return }
+  two_signs_separate(actual, rival)
+  prove every sign: Question {
+    is_useful_to_double_check(sign, observations) or not separates(sign, actual, rival)
+  }
+
+  prove every sign: Question {
+    observations.any(seen => seen.question == sign and seen.rules_out(rival))
+      or not separates(sign, actual, rival)
+  }
+
+  first = observations.find_where(seen => seen.rules_out(rival))
+  last = observations.find_last_where(seen => seen.rules_out(rival))
+  prove first is not none and last is not none and first != last
+  if first is some(earlier) and last is some(later) {
+    two_answers_count(observations, rival, earlier, later)
+  }
+}
+
+proof fn two_signs_separate(a: System, b: System) {
+  require a != b
+  claim any one: Question {
+    any other: Question {
+      one != other and separates(one, a, b) and separates(other, a, b)
+    }
+  }
+}
+
+proof fn two_answers_count(observations: [Observation], system: System, earlier: Int, later: Int) {
+  require 0 <= earlier < later < observations.size
+  require observations[earlier].rules_out(system) and observations[later].rules_out(system)
+  claim is_ruled_out_twice(system, observations)
+
+  count_range(observations[..later], seen => seen.rules_out(system))
+  count_range(observations[later..], seen => seen.rules_out(system))
+  count_join(observations[..later], observations[later..], seen => seen.rules_out(system))
+  prove observations[..later] + observations[later..] == observations
 }
