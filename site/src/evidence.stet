@@ -42,7 +42,6 @@ pub spec fn is_ruled_out_twice(system: System, observations: [Observation]) -> B
 pub fn is_close(system: System, observations: [Observation]) -> Bool {
   claim result == (not fits(system, observations) and not is_ruled_out_twice(system, observations))
 
-  proof count_range(observations, seen => seen.rules_out(system))
   observations.count(seen => seen.rules_out(system)) == 1
 }
 
@@ -134,7 +133,9 @@ pub spec fn could_double_check(question: Question, observations: [Observation]) 
 pub fn is_useful_to_double_check(question: Question, observations: [Observation]) -> Bool {
   claim result == could_double_check(question, observations)
 
-  tells_apart(question, System.all.filter(system => fits_or_is_close(system, observations)))
+  near = System.all.filter(system => fits_or_is_close(system, observations))
+  prove every system: System { near.has(system) == fits_or_is_close(system, observations) }
+  tells_apart(question, near)
 }
 
 fn tells_apart(question: Question, systems: [System]) -> Bool {
