@@ -1,5 +1,5 @@
 import test_tabs { css }
-import ./helpers { give, open_call, question_on }
+import ./helpers { give, open_call, open_double_checked, question_on }
 
 with test_tabs
 
@@ -134,4 +134,9 @@ test "each answer says what it would do" {
 test "the page survives being used at random" {
   set_time_limit(120s)
   open_call(each("n", "nynnnn", "nny")).run_random_steps(60)
+}
+
+test "it survives that with Double-check on too" {
+  set_time_limit(120s)
+  open_double_checked("nnyyynnnyy").run_random_steps(60)
 }

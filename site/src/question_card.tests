@@ -1,6 +1,6 @@
 import test_tabs { BrowserTab, css }
 import ./call { Call }
-import ./helpers { call_with, give, open_call }
+import ./helpers { apply, call_with, give, open_call, open_double_checked, presses_for }
 import ./questions { unknown_words }
 
 with test_tabs
@@ -19,7 +19,8 @@ const labels: List<Str> = [
 
 fn expect_only_the_script(tab: BrowserTab, call: Call) {
   :ask(question) = call.step() else panic("the call has run out of questions")
-  words = call.to_say().map(given => given.words).join(" ")
+  var words = call.to_say().map(given => given.words).join(" ")
+  if call.has_answered(question) { words = "{words} {second_look_words}".trim() }
   directions: List<Text> = if words.is_empty() { [] } else { [words] }
   expect tab.texts(css(".question q, .question h2"))
     == directions + [wording(question), hint(question)]
@@ -51,6 +52,14 @@ test "the cards keep to the script on the way back to the meter and out again" {
     call.answer(:no)
     expect_only_the_script(tab, call)
   }
+}
+
+test "a second look keeps to the script too" {
+  answers = each("nnyyyny", "nnyyynn?y", "nnyyynnnyy")
+  var call = Call()
+  for press in presses_for("*{answers}") { apply(edit call, press) }
+  expect call.is_asking_again()
+  expect_only_the_script(open_double_checked(answers), call)
 }
 
 // A test's tab can't click three times in a row, so this asks what the button asks.
