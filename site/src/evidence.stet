@@ -135,10 +135,20 @@ pub fn is_useful_to_double_check(question: Question, observations: [Observation]
 
   near = System.all.filter(system => fits_or_is_close(system, observations))
   prove every system: System { near.has(system) == fits_or_is_close(system, observations) }
+  prove every system in near { fits_or_is_close(system, observations) }
   tells_apart(question, near)
 }
 
 fn tells_apart(question: Question, systems: [System]) -> Bool {
+  claim result == any answer: Answer {
+    any hit in systems {
+      any spared in systems {
+        Observation { question, answer }.rules_out(hit)
+          and not Observation { question, answer }.rules_out(spared)
+      }
+    }
+  }
+
   systems.any(a => systems.any(b => presence(question, a) != presence(question, b)))
 }
 
