@@ -44,7 +44,9 @@ test "second looks go upward, and catch a missed label" {
     "No",
   ]
   expect column(tab, 4)[1] == "Rules out C1, C2, C3"
-  expect copied_text(tab).contains("Red SOLAR label (yes (first said no)). Rules out C1, C2, C3.")
+  text = copied_text(tab)
+  expect text.contains("Red SOLAR label (yes, first said no). Rules out C1, C2, C3.")
+  expect text.contains("Solar panels on the roof (yes, asked twice). Rules out nothing more.")
 }
 
 test "when they run out the slip says Recheck, and undoing one restores the first answer" {

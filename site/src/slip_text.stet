@@ -20,13 +20,18 @@ pub fn slip_text(slip: Slip, papers: Paperwork, date: Str) -> Text {
   rows = observation_rows(slip)
   if rows.is_empty() { text += "No questions were answered.\n" }
   for row in rows {
-    text += "- {row.place}: {row.subject} ({row.answer.lower_ascii()}). {row.effect}.\n"
+    text += "- {row.place}: {row.subject} {in_brackets(row.answer)}. {row.effect}.\n"
   }
 
   text += "\nFOR THE VAN\n"
   for note in notes_for_van(slip) { text += "- {note}\n" }
 
   text + "\n{small_print}"
+}
+
+// An answer's own brackets give way to a comma, so that they don't nest.
+fn in_brackets(answer: Str) -> Text {
+  "({answer.lower_ascii().replace(" (", ", ").replace(")", "")})"
 }
 
 fn open_options(findings: [Finding]) -> Text {
