@@ -16,6 +16,9 @@ pub data SecondLook {
   answer_count: Int,
 }
 
+// The observations that one skip added, as the range from..to.
+data Skip { from: Int, to: Int }
+
 pub type Call {
   pub readonly observations: List<Observation> = [],
   // The caller mentioned danger without being asked.
@@ -34,6 +37,7 @@ pub type Call {
   pub readonly is_double_checking: Bool = false,
   // These are in the order in which they were answered.
   pub readonly second_looks: List<SecondLook> = [],
+  skips: List<Skip> = [],
 }
   // No question has two answers.
   // allow(slow-guard): there are only fourteen questions, so a longer list repeats one early on.
@@ -71,6 +75,12 @@ pub fn Call.first_answer(self, question: Question) -> Answer? {
 // The position of the latest answer among the second looks, if it was one.
 fn Call.latest_look(self) -> Int? {
   @second_looks.find_last_where(look => look.answer_count == @observations.size)
+}
+
+// The skip that gave the latest answer, if one did.
+fn Call.latest_skip(self) -> Skip? {
+  last = try @skips.last()
+  if last.to == @observations.size and @latest_look() is none { last } else { none }
 }
 
 fn Call.last_answered(self) -> Question? {
@@ -409,6 +419,19 @@ proof fn garage_is_still_needed(before: Call, after: Call, answer: Answer) {
   prove before.needs_garage() and after.needs_garage()
 }
 
+pub fn Call.place_to_skip(self) -> Place? {
+  :ask(question) = @step() else return none
+  if question.place == :start or @has_answered(question) { none } else { question.place }
+}
+
+// Answers "Can't tell" to all that the key would go on to ask at this place.
+pub fn Call.skip_place(edit self) {
+  place = @place_to_skip() else return
+  from = @observations.size
+  while @place_to_skip() == place { @answer(:cant_tell) }
+  @skips.push(Skip { from, to: @observations.size })
+}
+
 // Changes an earlier answer. The others stay, so that the caller needn't walk round again.
 pub fn Call.correct(edit self, question: Question, answer: Answer) {
   claim if old @has_danger() { identical(self, old self) }
@@ -491,7 +514,7 @@ pub fn Call.can_go_back(self) -> Bool {
   not @has_danger() and (@is_cut_short or not @observations.is_empty())
 }
 
-// Resumes a call that was cut short, or else takes back the latest answer.
+// Resumes a call that was cut short, or else takes back the latest answer or skip.
 pub fn Call.go_back(edit self) {
   claim if old @has_danger() { identical(self, old self) }
   claim @has_danger() == old @has_danger()
@@ -519,6 +542,10 @@ pub fn Call.go_back(edit self) {
     @is_cut_short = false
   } else if @latest_look() is some(at) {
     @observations = with_replaced(@observations, @second_looks.remove(at).first)
+  } else if @latest_skip() is some(latest) {
+    if @observations[latest.from..].has(garage_doubt) { @is_doubt_taken_back = true }
+    @observations.truncate(latest.from)
+    _ = @skips.pop()
   } else {
     taken_back = @observations.pop()
     if taken_back == garage_doubt { @is_doubt_taken_back = true }

@@ -129,7 +129,8 @@ test "a caller is called out of a garage that's in doubt, if they're in it" (pre
     before = copy call
     apply(edit call, press)
     is_in_doubt = call.on_record().has(garage_doubt) and not call.has_danger()
-    is_answer = press is :answer(_) and before.step() is :ask(_)
+    is_answer = (press is :answer(_) and before.step() is :ask(_))
+      or (press == :skip_place and before.place_to_skip() is not none)
     if not is_in_doubt or press == :back or is_answer { is_due_out = false }
 
     if is_in_doubt and is_inside { is_due_out = true }
@@ -154,4 +155,13 @@ test "a caller who's needed at the other place is told to go there" (presses: Li
 
     if call.step() is :ask(question) { expect question == :first_check or place == question.place }
   }
+}
+
+test "a skip answers just what the key would have asked there, and Back takes it all" {
+  var call = call_with("ny")
+  call.skip_place()
+  expect asked(call)[2..] == [:gateway, :outage_warning, :battery_box, :second_meter]
+  expect call.step() == :ask(:garage_check)
+  call.go_back()
+  expect asked(call) == [:first_check, :solar_label] and call.step() == :ask(:gateway)
 }

@@ -19,6 +19,7 @@ pub type Press =
   | answer(Answer)
   | correct(row: u8, answer: Answer)
   | recheck(is_safe: Bool)
+  | skip_place
   | back
   | end
   | turn_switch
@@ -31,18 +32,19 @@ pub fn apply(edit call: Call, press: Press) {
       call.correct(call.observations[Int(row) % call.observations.size].question, answer)
     }
     :recheck(is_safe) => call.correct(:garage_check, if is_safe { :no } else { :cant_tell })
+    :skip_place => call.skip_place()
     :back => call.go_back()
     :end => call.cut_short()
     :turn_switch => call.set_double_checking(not call.is_double_checking)
   }
 }
 
-// A "*" among the answers turns the Double-check switch.
+// A "*" among the answers turns the Double-check switch, and an "s" skips a place.
 pub fn presses_for(answers: Str) -> List<Press> {
-  answers.bytes.map(letter => if letter == '*' {
-    Press.turn_switch
-  } else {
-    Press.answer(answer_for(letter))
+  answers.bytes.map(letter => match letter {
+    '*' => Press.turn_switch
+    's' => Press.skip_place
+    else => Press.answer(answer_for(letter))
   })
 }
 

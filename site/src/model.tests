@@ -10,6 +10,8 @@ import ./systems { System }
 
 type Model {
   history: List<(Question, Answer)> = [],
+  // How long the history was before each answer or skip.
+  steps: List<Int> = [],
   is_on: Bool = false,
   is_ended: Bool = false,
   has_doubt: Bool = false,
@@ -78,6 +80,21 @@ fn Model.asking(self) -> Question? {
   if @is_ended or @has_danger() { none } else { @next() }
 }
 
+fn Model.answer(edit self, answer: Answer) {
+  question = @asking() else return
+  @steps.push(@history.size)
+  @history.push((question, answer))
+}
+
+fn Model.skip_place(edit self) {
+  shown = @asking() else return
+  if @history.is_empty() or not @said(shown).is_empty() { return }
+  @steps.push(@history.size)
+  while @asking() is some(question) and question.place == shown.place {
+    @history.push((question, :cant_tell))
+  }
+}
+
 fn Model.correct(edit self, question: Question, answer: Answer) {
   at = @history.find_last_where(it => it.0 == question) else return
   @history[at] = (question, answer)
@@ -87,10 +104,11 @@ fn Model.apply(edit self, press: Press) {
   if @has_danger() { return }
   rows = @rows()
   match press {
-    :answer(answer) => if @asking() is some(question) { @history.push((question, answer)) }
+    :answer(answer) => @answer(answer)
+    :skip_place => @skip_place()
     :correct(row, answer) => if not rows.is_empty() { @correct(rows[Int(row) % rows.size], answer) }
     :recheck(is_safe) => @correct(:garage_check, if is_safe { :no } else { :cant_tell })
-    :back => if @is_ended { @is_ended = false } else { _ = @history.pop() }
+    :back => if @is_ended { @is_ended = false } else { @history.truncate(@steps.pop() else 0) }
     :end => @is_ended = true
     :turn_switch => @is_on = not @is_on
   }
@@ -142,6 +160,23 @@ test "the key and its slip agree with the model, whatever is pressed" (presses: 
   var call = Call(), model = Model {}
   for press in presses_for(each("n", "*n", "*nnyyyny", "*nnyyynnnyyy", "n????????????*"))
       + presses {
+    apply(edit call, press)
+    model.apply(press)
+    expect_same(call, model)
+  }
+}
+
+// These begin with a skip before a second look, one after it, and two at the same place.
+test "they agree about skips too, and as Back undoes the whole call" (presses: Presses) {
+  clash: List<Press> = [:correct(1, :no), :correct(6, :yes)]
+  opening = each(
+    presses_for("*ns") + clash + presses_for("?s"),
+    presses_for("*nnyyynyyys"),
+    presses_for("nyns*s"),
+    presses_for("nsns"),
+  )
+  var call = Call(), model = Model {}
+  for press in opening + presses + List.filled(30, Press.back) {
     apply(edit call, press)
     model.apply(press)
     expect_same(call, model)
