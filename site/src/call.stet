@@ -38,6 +38,8 @@ pub type Call {
   // These are in the order in which they were answered.
   pub readonly second_looks: List<SecondLook> = [],
   skips: List<Skip> = [],
+  // The questions whose "Can't tell" on the slip came from a skip, and has never been changed.
+  pub readonly skipped: List<Question> = [],
 }
   // No question has two answers.
   // allow(slow-guard): there are only fourteen questions, so a longer list repeats one early on.
@@ -379,6 +381,7 @@ pub fn Call.answer(edit self, answer: Answer) {
   }
 
   @observations = answered
+  @skipped.retain(marked => marked != question)
   @is_rerouted = false
   if question == :garage_check { @is_doubt_taken_back = false }
   @is_called_out = false
@@ -430,6 +433,7 @@ pub fn Call.skip_place(edit self) {
   from = @observations.size
   while @place_to_skip() == place { @answer(:cant_tell) }
   @skips.push(Skip { from, to: @observations.size })
+  @skipped += @observations[from..].map(seen => seen.question)
 }
 
 // Changes an earlier answer. The others stay, so that the caller needn't walk round again.
@@ -483,6 +487,7 @@ pub fn Call.correct(edit self, question: Question, answer: Answer) {
   }
 
   @observations[position].answer = answer
+  if answer != :cant_tell { @skipped.retain(marked => marked != question) }
   @replan(spot_before)
 }
 
@@ -551,6 +556,9 @@ pub fn Call.go_back(edit self) {
     if taken_back == garage_doubt { @is_doubt_taken_back = true }
   }
 
+  // A mark goes with its row on the slip, so a doubt that outlasts its answer keeps one.
+  rows = @on_record()
+  @skipped.retain(question => rows.has(Observation { question, answer: :cant_tell }))
   if @spot() != spot_before { @is_rerouted = true }
   @note_directions()
 }

@@ -12,6 +12,8 @@ type Model {
   history: List<(Question, Answer)> = [],
   // How long the history was before each answer or skip.
   steps: List<Int> = [],
+  // Whether a skip had the last word on each question.
+  was_skipped: Map<Question, Bool> = Map(),
   is_on: Bool = false,
   is_ended: Bool = false,
   has_doubt: Bool = false,
@@ -84,6 +86,7 @@ fn Model.answer(edit self, answer: Answer) {
   question = @asking() else return
   @steps.push(@history.size)
   @history.push((question, answer))
+  @was_skipped[question] = false
 }
 
 fn Model.skip_place(edit self) {
@@ -92,12 +95,14 @@ fn Model.skip_place(edit self) {
   @steps.push(@history.size)
   while @asking() is some(question) and question.place == shown.place {
     @history.push((question, :cant_tell))
+    @was_skipped[question] = true
   }
 }
 
 fn Model.correct(edit self, question: Question, answer: Answer) {
   at = @history.find_last_where(it => it.0 == question) else return
   @history[at] = (question, answer)
+  if answer is :yes | :no { @was_skipped[question] = false }
 }
 
 fn Model.apply(edit self, press: Press) {
@@ -130,6 +135,7 @@ fn Model.cell(self, question: Question) -> Text {
   match @said(question) {
     [first, second] if first == second => "{second.label} (asked twice)"
     [first, second] => "{second.label} (first said {first.label})"
+    _ if @was_skipped.get(question) == true => "Can't tell (skipped)"
     else => @latest(question).label
   }
 }
@@ -174,6 +180,7 @@ test "they agree about skips too, and as Back undoes the whole call" (presses: P
     presses_for("*nnyyynyyys"),
     presses_for("nyns*s"),
     presses_for("nsns"),
+    presses_for("nss") + [Press.back],
   )
   var call = Call(), model = Model {}
   for press in opening + presses + List.filled(30, Press.back) {

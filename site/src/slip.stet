@@ -18,9 +18,14 @@ pub fn Outcome.named(self) -> System? {
   if self is :confirmed(system) | :identified(system) { system } else { none }
 }
 
-// An observation, the types that it was the first to rule out, and any answer that it replaced at a
-// second look.
-pub data Line { seen: Observation, ruled_out: List<System>, first_answer: Answer? }
+// An observation, the types that it was the first to rule out, any answer that it replaced at a
+// second look, and whether a skip gave it.
+pub data Line {
+  seen: Observation,
+  ruled_out: List<System>,
+  first_answer: Answer?,
+  is_skipped: Bool,
+}
 
 pub type Slip {
   pub readonly outcome: Outcome,
@@ -100,7 +105,12 @@ fn lines_for(observations: [Observation], call: Call) -> List<Line> {
   for at, seen in observations {
     ruled_out =
       System.all.filter(system => fits(system, observations[..at]) and seen.rules_out(system))
-    lines.push(Line { seen, ruled_out, first_answer: call.first_answer(seen.question) })
+    lines.push(Line {
+      seen,
+      ruled_out,
+      first_answer: call.first_answer(seen.question),
+      is_skipped: call.skipped.has(seen.question),
+    })
   }
 
   lines

@@ -73,6 +73,7 @@ fn row_for(line: Line) -> Row {
 fn answer_given(line: Line) -> Text {
   latest = line.seen.answer
   match line.first_answer {
+    none if line.is_skipped => "{latest.label} (skipped)"
     none => latest.label
     some(first) if first == latest => "{latest.label} (asked twice)"
     some(first) => "{latest.label} (first said {first.label})"
