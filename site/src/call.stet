@@ -239,16 +239,26 @@ fn Call.is_inside(self) -> Bool {
   @spot() == :in_garage or (@is_rerouted and @step() is not :ask(_))
 }
 
+// Skipping the garage's check leaves no card to say "stay out", so that's said above the slip.
+fn Call.is_kept_out(self) -> Bool {
+  @latest_skip() is some(latest)
+    and @observations[latest.from..].has(garage_doubt)
+    and @step() is :conclude(_)
+    and not @is_called_out
+}
+
 // All that the caller has to be told now, whether a question or the slip is showing.
 pub fn Call.to_say(self) -> List<Directions> {
   claim result.has(:come_out) == (@is_called_out and not @has_danger())
   claim if result.has(:come_out) { result.first() == :come_out and not result.has(:stay_out) }
+  claim result.has(:keep_out) == @is_kept_out()
   claim every given: Directions {
-    given == :come_out or result.has(given) == (@directions() == given)
+    given is :come_out | :keep_out or result.has(given) == (@directions() == given)
   }
 
   var said = List<Directions>()
   if @is_called_out and not @has_danger() { said.push(:come_out) }
+  if @is_kept_out() { said.push(:keep_out) }
   if @directions() is some(given) and given != :come_out { said.push(given) }
   said
 }

@@ -90,7 +90,8 @@ fn follow_card(call: Call, edit standing: Spot) {
 
 test "a caller who moves only when told to is always in the right place" (presses: List<Press>) {
   var call = Call(), standing = Spot.anywhere
-  for press in presses_for(each("", "nynnn", "n??????n?", "n????????", "*nnyyynnnyy")) + presses {
+  for press in presses_for(each("", "nss", "nynnn", "n??????n?", "n????????", "*nnyyynnnyy"))
+      + presses {
     apply(edit call, press)
     follow_card(call, edit standing)
   }
@@ -146,8 +147,9 @@ test "a caller is called out of a garage that's in doubt, if they're in it" (pre
 // This goes by the words too. "You can go in" and "stay out" don't fetch anyone from the meter.
 test "a caller who's needed at the other place is told to go there" (presses: List<Press>) {
   var call = Call(), place = Place.start
-  for press in presses_for(each("n", "nynnn?**", "nynnnn**", "*nnyyynn?yy", "*nnyyynnnyy"))
-      + presses {
+  for press in presses_for(
+    each("n", "nynnns", "nynnn?**", "nynnnn**", "*nnyyynn?yy", "*nnyyynnnyy")
+  ) + presses {
     apply(edit call, press)
     for given in call.to_say() {
       if given.words.contains("meter") { place = :meter }
@@ -165,4 +167,12 @@ test "a skip answers just what the key would have asked there, and Back takes it
   expect call.step() == :ask(:garage_check)
   call.go_back()
   expect asked(call) == [:first_check, :solar_label] and call.step() == :ask(:gateway)
+}
+
+test "a caller is told to stay out as soon as the garage's check is skipped" {
+  var call = call_with("nynnn")
+  call.skip_place()
+  expect call.step() == :conclude(:several_fit) and call.to_say() == [:keep_out]
+  call.correct(:garage_check, each(:no, :yes))
+  expect call.to_say() == []
 }

@@ -20,6 +20,7 @@ pub table Directions | words: Str {
   stay_out           | "To be safe, stay out of the garage. Just tell me what you can see from there."
   back_but_stay_out  | "Please walk back, but stay out of the garage. Just look from the entrance."
   come_out           | "To be safe, please come out of the garage now, and stay out."
+  keep_out           | "To be safe, stay out of the garage."
 }
 
 // What's said after any directions, when a sign is asked about again.
@@ -32,7 +33,7 @@ pub table leads_to(directions: Directions) -> Spot {
   :welcome                                      => :anywhere
   :to_meter or :back_to_meter                   => :by_meter
   :to_garage or :stay_out or :back_but_stay_out => :at_entrance
-  :come_out                                     => :at_entrance
+  :come_out or :keep_out                        => :at_entrance
   :step_in or :back_in                          => :in_garage
 }
 

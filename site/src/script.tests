@@ -59,6 +59,7 @@ const reviewed_directions = """
   stay_out: To be safe, stay out of the garage. Just tell me what you can see from there.
   back_but_stay_out: Please walk back, but stay out of the garage. Just look from the entrance.
   come_out: To be safe, please come out of the garage now, and stay out.
+  keep_out: To be safe, stay out of the garage.
   """
 
 test "every question and hint is worded as it was when it was reviewed" {
