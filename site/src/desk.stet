@@ -46,10 +46,15 @@ fn change_call(change: pure fn(edit Call)) {
   if @step != :ask(:garage_check) { @check_pause = none }
 }
 
-pub fn answer(given: Answer) {
+pub fn answer(given: Answer) { change_past_pause(given, call => call.answer(given)) }
+
+pub fn skip_place() { change_past_pause(:cant_tell, call => call.skip_place()) }
+
+// Makes a change that gives this answer to the question on the card, unless the pause refuses it.
+fn change_past_pause(given: Answer, change: pure fn(edit Call)) {
   now = Clock.monotonic()
   if edit @check_pause is some(paused) and not paused.admit(given, now) { return }
-  change_call(call => call.answer(given))
+  change_call(change)
   @check_pause = Pause.after_answer(@step, now)
 }
 

@@ -3,13 +3,14 @@ import widgets/shortcuts { Command }
 import ./desk
 import ./questions { Answer }
 
-pub type Shortcut = answer(Answer) | go_back | alarm
+pub type Shortcut = answer(Answer) | skip_place | go_back | alarm
 
 // These are always listed, since the call itself ignores any that doesn't apply.
 const commands: List<Command<Shortcut>> = [
   Command { id: :answer(:yes), label: "Yes", keys: "y" },
   Command { id: :answer(:no), label: "No", keys: "n" },
   Command { id: :answer(:cant_tell), label: "Can't tell", keys: "c" },
+  Command { id: :skip_place, label: "Skip this place", keys: "s" },
   Command { id: :go_back, label: "Back", keys: "backspace" },
   Command { id: :alarm, label: "Smoke, hissing or swelling", keys: "!" },
   // Unlike "!", a function key is heard in the slip's blanks too.
@@ -24,6 +25,7 @@ pub fn press(event: KeyEvent) {
   shortcut = @listener.press(event, commands) else return
   match shortcut {
     :answer(answer) => desk.answer(answer)
+    :skip_place => desk.skip_place()
     :go_back => desk.go_back()
     :alarm => desk.report_danger()
   }

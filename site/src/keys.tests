@@ -11,7 +11,7 @@ test "a whole call can be taken from the keyboard" {
 }
 
 test "each button shows its own keys" {
-  expect open_call("n").texts(css(".key-hint")) == ["!", "F2", "Y", "N", "C", "Backspace"]
+  expect open_call("n").texts(css(".key-hint")) == ["!", "F2", "Y", "N", "C", "Backspace", "S"]
 }
 
 test "no key brings the questions back after the alarm's" {

@@ -5,7 +5,7 @@ import ./desk
 import ./drawings/drawing { Drawing }
 import ./evidence { Observation, remaining }
 import ./keys { KeyHint }
-import ./questions { Answer, Question, hint, second_look_words, wording }
+import ./questions { Answer, Place, Question, hint, second_look_words, wording }
 
 pub view QuestionCard(question: Question) {
   live say_first = words_before_question(desk.current)
@@ -56,6 +56,7 @@ pub view QuestionCard(question: Question) {
       >
         <Icon name={icons.arrow_left}/>"Back"<KeyHint shortcut={:go_back}/>
       </button>
+      if desk.current.place_to_skip() is some(place) { <SkipButton place={place}/> }
       <button class="ghost small" on.click={desk.cut_short()}>"End the call here"</button>
     </footer>
   </section>
@@ -81,6 +82,16 @@ view AnswerButton(choice: Observation) {
     <b>{choice.answer.label}</b>
     <small>{effect_of(choice)}</small>
     <span class="corner"><KeyHint shortcut={:answer(choice.answer)}/></span>
+  </button>
+}
+
+view SkipButton(place: Place) {
+  <button
+    class="ghost small"
+    on.click={if is_an_answer(event) { desk.skip_place() } else { desk.drop_repeat(:cant_tell) }}
+  >
+    if place == :meter { "Skip the meter" } else { "Skip the garage" }
+    <KeyHint shortcut={:skip_place}/>
   </button>
 }
 

@@ -1,0 +1,167 @@
+// What the page does when the caller can't get to the meter or the garage.
+import test_tabs { BrowserTab, css, wait }
+import ./helpers {
+  column, copied_text, open_call, open_double_checked, possible_on, question_on, said_on,
+}
+
+with test_tabs
+
+const skipped = "Can't tell (skipped)"
+const check = "Smoke, hissing or swelling in the garage"
+const warning = "The caller didn't rule out smoke"
+
+fn press_keys(tab: BrowserTab, letters: Str) {
+  for letter in letters.chars {
+    tab.press("{letter}")
+    wait(2s)
+  }
+}
+
+fn open_with_keys(letters: Str) -> BrowserTab {
+  tab = open_call("")
+  press_keys(tab, letters)
+  tab
+}
+
+fn answer_count(tab: BrowserTab) -> Int { tab.count(css(".log li")) }
+
+fn skipped_count(tab: BrowserTab) -> Int { column(tab, 3).count(cell => cell == skipped) }
+
+fn finding_on(tab: BrowserTab) -> List<Text> { tab.texts(css(".headline, .stamp")) }
+
+fn expect_no_skip(tab: BrowserTab) {
+  before = tab.screen()
+  press_keys(tab, "s")
+  expect tab.screen() == before and not before.contains("Skip the")
+}
+
+test "the first card can't be skipped, and a type can be found without the meter" {
+  tab = open_call("")
+  expect_no_skip(tab)
+  press_keys(tab, "n")
+  tab.click("Skip the meter")
+  expect answer_count(tab) == 7 and tab.texts(css(".possibilities [role=status]")) == ["9 of 9"]
+  expect tab.has_text(css(".directions"), "walk to the garage")
+  wait(2s)
+  press_keys(tab, "nyn")
+  expect finding_on(tab) == ["Type A1: Hybrid Saver", "Identified"]
+  expect column(tab, 1).size == 10 and skipped_count(tab) == 6
+  for row in 2..=7 {
+    expect tab.texts(css(".observations tr:nth-child({row}) td"))[1..]
+      == ["At the meter", skipped, "Rules out nothing"]
+  }
+}
+
+test "a skip leaves out what wouldn't be asked, and is one step back after a reload" {
+  tab = open_with_keys("nys")
+  expect answer_count(tab) == 6 and not tab.has_text(css(".log"), "roof")
+  expect tab.texts(css(".possibilities [role=status]")) == ["6 of 9"]
+  tab.reload()
+  tab.click("Back")
+  expect answer_count(tab) == 2 and question_on(tab).contains("GATEWAY")
+  expect tab.has_text(css(".directions"), "go back to the meter")
+}
+
+test "skipping the garage brings the slip, where it can be undone" {
+  tab = open_with_keys("nynnynn")
+  tab.click("Skip the garage")
+  expect tab.texts(css(".stamp")) == ["Not settled"] and possible_on(tab) == "A1 A2 B1 B2"
+  expect column(tab, 3)[7..] == [skipped; 5] and skipped_count(tab) == 5
+  expect not column(tab, 1).has("SOLAR pipe from the ceiling") and said_on(tab) == []
+  expect copied_text(tab).contains("HYBRID badge (can't tell, skipped)")
+  tab.click("Undo last answer")
+  expect answer_count(tab) == 7 and question_on(tab).contains("battery's cable")
+}
+
+test "both places can be skipped with Double-check on, and S is only a letter on the slip" {
+  tab = open_double_checked("")
+  press_keys(tab, "nnysns")
+  expect_no_skip(tab)
+  for pressed in ["shift+s", "a", "n", "d", "s"] { tab.press_in("Caller", pressed) }
+  expect tab.value("Caller") == "Sands"
+  expect finding_on(tab) == ["Type C3: Solo Island", "Identified"]
+  expect column(tab, 1).size == 14 and skipped_count(tab) == 10
+}
+
+test "a corrected answer loses its mark for good, but still goes with its skip" {
+  tab = open_with_keys("ns")
+  tab.click("Red SOLAR label: No")
+  tab.click("Cabinet marked GATEWAY: Yes")
+  tab.click("Solar panels on the roof: Can't tell")
+  expect finding_on(tab) == ["Type C3: Solo Island", "Identified"] and skipped_count(tab) == 4
+  for answer in ["No", "Can't tell"] { tab.click("Solar panels on the roof: {answer}") }
+  if each(false, true) { tab.reload() }
+  expect column(tab, 3)[6] == "Can't tell" and skipped_count(tab) == 3
+  tab.press("backspace")
+  expect answer_count(tab) == 1 and question_on(tab).contains("SOLAR")
+}
+
+test "a second look can't be skipped" {
+  tab = open_double_checked("nnyyyny")
+  expect tab.has_text(css(".script"), "Second look") and question_on(tab).contains("roof")
+  expect_no_skip(tab)
+  press_keys(tab, "yynnyn")
+  text = copied_text(tab)
+  expect text.contains("Red SOLAR label (yes, first said no)")
+  expect text.contains("Solar panels on the roof (yes, asked twice)")
+}
+
+test "S does nothing behind a dialog, after an early end or in an emergency" {
+  tab = open_with_keys("n")
+  tab.click(each("New call", css(".tile", text: "A1"), "End the call here", css(".alarm")))
+  saved = tab.stored(:tab, "call")
+  tab.press("s")
+  expect tab.stored(:tab, "call") == saved
+}
+
+test "a skip starts the wait at the garage's check, and is refused during it" {
+  tab = open_with_keys("nynn")
+  tab.press(each("s", "n"))
+  count = answer_count(tab)
+  wait(600ms)
+  tab.press(each("s", "n"))
+  expect answer_count(tab) == count and tab.is_visible("Read this check aloud first")
+  wait(500ms)
+  tab.press("s")
+  expect tab.texts(css(".stamp")) == ["Not settled"]
+}
+
+test "a double click skips one place, whether or not the garage's check comes next" {
+  (answers, next) = each(("nynnn", "From the entrance"), ("nynnnn", "battery's cable"))
+  tab = open_call(answers)
+  tab.click("Gray box marked BATTERY: Yes")
+  tab.double_click("Skip the meter")
+  expect question_on(tab).contains(next)
+}
+
+test "skipping the garage's check keeps the caller out, and warns the van even after Back" {
+  tab = open_with_keys("nss")
+  tab.reload()
+  expect said_on(tab) == ["To be safe, stay out of the garage."]
+  expect tab.has_text(css(".notes"), warning) and not copied_text(tab).contains("stay out")
+  tab.click("Undo last answer")
+  expect answer_count(tab) == 7 and question_on(tab).starts_with("From the entrance")
+  tab.click("End the call here")
+  expect tab.has_text(css(".notes"), warning)
+  expect tab.texts(css(".observations tr:last-child td"))
+    == [check, "At the garage", skipped, "Not confirmed safe"]
+}
+
+test "Back leaves no doubt if the skipped check was changed to No" {
+  tab = open_with_keys("nss")
+  tab.click("{check}: No")
+  tab.click("Undo last answer")
+  tab.click("End the call here")
+  expect column(tab, 1).size == 7 and not tab.has_text(css(".notes"), warning)
+}
+
+test "a call that was saved before there were skips still opens" {
+  tab = open_with_keys("nc")
+  saved = tab.stored(:tab, "call") else panic("nothing was saved")
+  older = saved.replace(`,"skips":[],"skipped":[]`, "")
+  expect not older.contains("skip")
+  tab.store(:tab, "call", older)
+  tab.reload()
+  press_keys(tab, "ss")
+  expect column(tab, 3)[..3] == ["No", "Can't tell", skipped]
+}
