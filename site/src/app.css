@@ -54,6 +54,12 @@ aside { position: sticky; top: 66px; grid-template-rows: auto minmax(0, 1fr); ma
   .stage { gap: 8px }
 }
 
+@media screen and (max-width: 374px) {
+  .top-bar img { display: none }
+  .top-bar :global(button) { padding-inline: 7px }
+  .top-bar :global(.alarm) { flex: 1; white-space: normal; line-height: 1.1 }
+}
+
 @media print {
   .page { padding: 0 }
   main { display: block }

@@ -2,7 +2,8 @@ import test_tabs { BrowserTab, css, open_tab, wait }
 import ./call { Call }
 import ./questions { Answer }
 
-// The tests write a call's answers as letters, such as "ny?", where "?" is "Can't tell".
+// The tests write a call's answers as letters, such as "ny?", where "?" is "Can't tell". An "s"
+// skips a place.
 table answer_for(letter: u8) -> Answer {
   'y'  => :yes
   'n'  => :no
@@ -39,7 +40,7 @@ pub fn apply(edit call: Call, press: Press) {
   }
 }
 
-// A "*" among the answers turns the Double-check switch, and an "s" skips a place.
+// A "*" among the answers turns the Double-check switch.
 pub fn presses_for(answers: Str) -> List<Press> {
   answers.bytes.map(letter => match letter {
     '*' => Press.turn_switch
@@ -51,7 +52,7 @@ pub fn presses_for(answers: Str) -> List<Press> {
 // Each answer is followed by the time that it takes to read the next question.
 pub fn give(tab: BrowserTab, answers: Str) {
   for letter in answers.bytes {
-    tab.click(css(".answers b", text: answer_for(letter).label))
+    if letter == 's' { tab.press("s") } else { tab.click(css(".answers b", text: answer_for(letter).label)) }
     wait(2s)
   }
 }

@@ -24,6 +24,28 @@ test "the question, its answers, the possibilities and the alarm are in view tog
   }
 }
 
+test "no button in the top bar or on a card is cut off, in the narrowest window" {
+  set_time_limit(120s)
+  tab = open_call(each("n", "ns"))
+  for width in [320, 360, 375] {
+    tab.resize(width, 700)
+    for (frame, buttons) in [
+      ("html", ".top-bar button"),
+      (".question", ".answers button"),
+      (".question", ".question footer button"),
+    ] {
+      room = tab.bounding_box(css(frame))
+      expect tab.count(css(buttons)) == if frame == "html" { 2 } else { 3 }
+      for number in 1..=tab.count(css(buttons)) {
+        button = css("{buttons}:nth-of-type({number})")
+        box = tab.bounding_box(button)
+        expect 0.0 <= room.x <= box.x and box.x + box.width <= room.x + room.width <= F64(width)
+        expect not tab.overflows_horizontally(button)
+      }
+    }
+  }
+}
+
 test "a second look comes into view, and its longer words move no button" {
   set_time_limit(120s)
   (width, height) = each((390, 760), (1280, 720))
@@ -152,7 +174,7 @@ test "an answer can be seen and corrected, whatever the window's shape" {
 test "tabbing to an earlier answer brings it out from under the possibilities" {
   tab = open_call("nynnn")
   tab.resize(800, 600)
-  for _ in 0..22 { tab.press("tab") }
+  for _ in 0..23 { tab.press("tab") }
   expect tab.is_focused("Yellow STAYS LIVE warning: Yes")
   expect not tab.bounding_box(css(":focus")).overlaps(tab.bounding_box(css(".possibilities")))
 }
@@ -192,7 +214,8 @@ fn add_second_looks(tab: BrowserTab) {
   saved = tab.stored(:tab, "call") else panic("nothing was saved")
   tab.store(:tab, "call", saved.replace(`"second_looks":[`, `"second_looks":[` + looks))
   tab.reload()
-  expect column(tab, 3).count(cell => cell.has('(')) == signs.size
+  expect column(tab, 3).count(cell => cell.contains("first said") or cell.contains("twice"))
+    == signs.size
 }
 
 // A test's tab has no sheets. This is the room that both A4 and Letter have, in half-inch margins.
@@ -203,6 +226,8 @@ test "the longest slips fit one sheet, and the width of a screen" {
   set_time_limit(120s)
   (answers, is_emergency) = each(
     ("nny???????????", false),
+    ("nnysns", false),
+    ("?ss", false),
     ("?????????nyny?", false),
     ("??????????????", false),
     ("??????????????", true),

@@ -51,6 +51,7 @@ footer { display: flex; align-items: center; justify-content: space-between; gap
   .hint { min-height: 2lh; font-size: .95rem; line-height: 1.25 }
   .answers { gap: 6px; padding: 8px 14px 0 }
   .answers button { height: 54px; min-width: 0; padding: 0; font-size: 1.05rem }
-  .answers small { font-size: .72rem }
-  footer { padding: 2px 6px }
+  .answers small { font-size: .72rem; line-height: 1.1; white-space: normal }
+  footer { flex-wrap: wrap; gap: 0; padding: 2px 6px }
+  footer button { padding-inline: 5px; font-size: .8rem }
 }
