@@ -4,6 +4,7 @@ import ./evidence {
   Observation, Verdict, could_double_check, could_narrow, fits, is_close, is_useful,
   is_useful_to_double_check, verdict, with_replaced,
 }
+import ./promises { nobody_walks_back }
 import ./questions { Answer, Directions, Place, Question, Spot, leads_to }
 import ./systems { System }
 
@@ -52,6 +53,22 @@ pub type Call {
   claim if @is_called_out { @observations.has(garage_doubt) }
   claim @second_looks.all(look => not look.first.question.is_safety_check())
   claim @second_looks.all(look => look.answer_count <= @observations.size)
+  // Skips are in order, and no other step comes in the middle of one.
+  claim @skips.all(run => 0 <= run.from < run.to <= @observations.size)
+  // allow(slow-guard): each skip has its own answers, so a list of over fourteen fails early on.
+  claim every later in 0..@skips.size {
+    every earlier in 0..later { @skips[earlier].to <= @skips[later].from }
+  }
+  // allow(slow-guard): there are at most fourteen skips.
+  claim every run in @skips {
+    every look in @second_looks { look.answer_count <= run.from or run.to <= look.answer_count }
+  }
+  // Only "Can't tell" is ever marked as skipped.
+  // allow(slow-guard): there are at most fourteen observations.
+  claim every question in @skipped {
+    @observations.has(Observation { question, answer: :cant_tell })
+      or (question == :garage_check and @is_doubt_taken_back)
+  }
 
 pub Call is Json
 
@@ -352,6 +369,11 @@ pub fn Call.answer(edit self, answer: Answer) {
     @second_looks == old @second_looks
   }
 
+  claim @skips == old @skips
+  claim every marked: Question {
+    @skipped.has(marked) == ((old @skipped).has(marked) and (old self).step() != :ask(marked))
+  }
+
   claim if (old self).step() is :ask(question) { @last_answered() == question }
   claim @is_cut_short == old @is_cut_short and @is_double_checking == old @is_double_checking
   claim @has_doubt()
@@ -433,17 +455,123 @@ proof fn garage_is_still_needed(before: Call, after: Call, answer: Answer) {
 }
 
 pub fn Call.place_to_skip(self) -> Place? {
+  claim every place: Place {
+    (result == place) == (place != :start and @is_asking_at(place) and not @is_asking_again())
+  }
+
   :ask(question) = @step() else return none
   if question.place == :start or @has_answered(question) { none } else { question.place }
 }
 
 // Answers "Can't tell" to all that the key would go on to ask at this place.
 pub fn Call.skip_place(edit self) {
+  spec count = old @observations.size
+  claim if (old self).place_to_skip() is none { identical(self, old self) }
+
+  // It changes no earlier answer, and rules out no type.
+  claim @observations.size >= count and @observations[..count] == old @observations
+  claim every system: System {
+    fits(system, @observations) == fits(system, old @observations)
+  }
+
+  // It begins with the question on the card, and goes on until the key is done with the place.
+  claim if (old self).place_to_skip() is some(left) {
+    @latest_skip() == Skip { from: count, to: @observations.size }
+      and (old self).step() == :ask(@observations[count].question)
+      and @place_to_skip() != left
+  }
+
+  claim every seen in @observations[count..] {
+    seen.answer == :cant_tell and (old self).place_to_skip() == seen.question.place
+  }
+
+  claim every marked: Question {
+    @skipped.has(marked)
+      == ((old @skipped).has(marked) or (@has_answered(marked) and not old @has_answered(marked)))
+  }
+
+  claim @has_danger() == old @has_danger() and @is_cut_short == old @is_cut_short
+  claim @second_looks == old @second_looks and @is_double_checking == old @is_double_checking
+
+  // Skipping the garage's check is a doubt like any other, and is met at once.
+  claim @has_doubt() == (old @has_doubt() or (old self).step() == :ask(:garage_check))
+  claim if (old self).step() == :ask(:garage_check) {
+    @to_say().has(:keep_out) or @directions() is some(:stay_out | :back_but_stay_out)
+  }
+
+  claim if (old self).place_to_skip() is not none { not @is_called_out }
+
   place = @place_to_skip() else return
   from = @observations.size
-  while @place_to_skip() == place { @answer(:cant_tell) }
+  while @place_to_skip() == place {
+    invariant @observations.size >= from and @observations[..from] == old @observations
+    invariant every at in from..@observations.size {
+      @observations[at].answer == :cant_tell and @observations[at].question.place == place
+    }
+
+    invariant if @observations.size == from {
+      identical(self, old self)
+    } else {
+      (old self).step() == :ask(@observations[from].question) and not @is_called_out
+    }
+
+    invariant every system: System {
+      fits(system, @observations) == fits(system, old @observations)
+    }
+
+    invariant every system: System {
+      is_close(system, @observations) == is_close(system, old @observations)
+    }
+
+    invariant @skips == old @skips and @second_looks == old @second_looks
+    invariant @is_double_checking == old @is_double_checking
+      and not @is_cut_short
+      and not @has_danger()
+    invariant @has_doubt()
+      == (old @has_doubt()
+        or (@observations.size > from and (old self).step() == :ask(:garage_check)))
+    invariant every marked: Question {
+      @skipped.has(marked) == (old @skipped).has(marked)
+        or (@has_answered(marked) and not old @has_answered(marked))
+    }
+
+    invariant if place == :garage and @step() is :ask(next) { next.place == :garage }
+
+    spec before = self
+    @answer(:cant_tell)
+    prove if place == :garage and @step() is :ask(next) { next.place == :garage } by {
+      if before.step() != :ask(:garage_check) { nobody_walks_back(before, self, :cant_tell) }
+    }
+  }
+
+  spec answered = self
   @skips.push(Skip { from, to: @observations.size })
   @skipped += @observations[from..].map(seen => seen.question)
+
+  proof same_answers_same_step(answered, self)
+  prove every marked: Question {
+    @observations[from..].map(seen => seen.question).has(marked)
+      == (@has_answered(marked) and not old @has_answered(marked))
+  }
+
+  prove if (old self).step() == :ask(:garage_check) { @observations[from..][0] == garage_doubt }
+  prove if (old self).step() == :ask(:garage_check) { @observations[from..].has(garage_doubt) }
+  prove if (old self).step() == :ask(:garage_check) { @has_said(:garage_check, :cant_tell) }
+  prove if (old self).step() == :ask(:garage_check) { @is_kept_out() or @is_asking_at(:garage) }
+}
+
+// What comes next doesn't depend on which answers were skipped, or on what the caller was told.
+pub proof fn same_answers_same_step(one: Call, other: Call) {
+  require one.observations == other.observations and one.second_looks == other.second_looks
+  require one.is_double_checking == other.is_double_checking
+  require one.is_cut_short == other.is_cut_short and one.has_danger() == other.has_danger()
+  claim one.step() == other.step()
+
+  prove one.next_second_look() == other.next_second_look()
+  prove every sign: Question { one.is_worth_asking(sign) == other.is_worth_asking(sign) }
+  prove one.needs_garage() == other.needs_garage()
+  prove every sign: Question { one.is_due(sign) == other.is_due(sign) }
+  prove one.next_question() == other.next_question()
 }
 
 // Changes an earlier answer. The others stay, so that the caller needn't walk round again.
@@ -451,6 +579,12 @@ pub fn Call.correct(edit self, question: Question, answer: Answer) {
   claim if old @has_danger() { identical(self, old self) }
 
   claim @second_looks == old @second_looks and @is_double_checking == old @is_double_checking
+
+  claim @skips == old @skips
+  claim old @has_danger() or every marked: Question {
+    is_changed = marked == question and answer != :cant_tell and old @has_answered(question)
+    @skipped.has(marked) == ((old @skipped).has(marked) and not is_changed)
+  }
 
   // That one answer changes, and every other keeps its place.
   claim @observations.size == old @observations.size
@@ -541,11 +675,14 @@ pub fn Call.go_back(edit self) {
   } else if (old self).latest_look() is some(at) {
     @observations == with_replaced(old @observations, (old @second_looks)[at].first)
       and @second_looks == (old @second_looks)[..at] + (old @second_looks)[at + 1..]
+  } else if (old self).latest_skip() is some(latest) {
+    @observations == (old @observations)[..latest.from] and @second_looks == old @second_looks
   } else {
     @observations == (old @observations)[..old @observations.size - 1]
       and @second_looks == old @second_looks
   }
 
+  claim every marked in @skipped { (old @skipped).has(marked) }
   claim if old @can_go_back() {
     not @is_called_out and @last_directions == (@directions() else old @last_directions)
   }
@@ -567,8 +704,10 @@ pub fn Call.go_back(edit self) {
   }
 
   // A mark goes with its row on the slip, so a doubt that outlasts its answer keeps one.
-  rows = @on_record()
-  @skipped.retain(question => rows.has(Observation { question, answer: :cant_tell }))
+  @skipped = @skipped.filter(
+    question => @observations.has(Observation { question, answer: :cant_tell })
+      or (question == :garage_check and @is_doubt_taken_back)
+  )
   if @spot() != spot_before { @is_rerouted = true }
   @note_directions()
 }

@@ -52,7 +52,12 @@ pub fn presses_for(answers: Str) -> List<Press> {
 // Each answer is followed by the time that it takes to read the next question.
 pub fn give(tab: BrowserTab, answers: Str) {
   for letter in answers.bytes {
-    if letter == 's' { tab.press("s") } else { tab.click(css(".answers b", text: answer_for(letter).label)) }
+    if letter == 's' {
+      tab.press("s")
+    } else {
+      tab.click(css(".answers b", text: answer_for(letter).label))
+    }
+
     wait(2s)
   }
 }

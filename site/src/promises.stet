@@ -1,5 +1,5 @@
 // What the rules add up to, for a caller and the van. Nothing here runs, and all of it is proved.
-import ./call { Call, garage_doubt }
+import ./call { Call, garage_doubt, same_answers_same_step }
 import ./evidence {
   Observation, are_true_of, could_double_check, could_narrow, fits, fits_or_is_close, is_close,
   is_ruled_out_twice, is_true_of, is_useful, is_useful_to_double_check, verdict,
@@ -58,6 +58,23 @@ proof fn some_type_survives(observations: [Observation], next: Observation) {
   claim if any system: System { fits(system, observations) } {
     any system: System { fits(system, observations) and not next.rules_out(system) }
   }
+}
+
+fn skipped_and_taken_back(call: Call) -> Call? {
+  if call.place_to_skip() is none { return none }
+  var after = call
+  after.skip_place()
+  after.go_back()
+  after
+}
+
+// A step back, straight after a skip, brings back the same question and the same answers.
+pub proof fn back_undoes_a_skip(call: Call, after: Call) {
+  require skipped_and_taken_back(call) == some(after)
+  claim after.observations == call.observations
+  claim after.step() == call.step()
+
+  same_answers_same_step(call, after)
 }
 
 spec fn has_clear_view(observations: [Observation]) -> Bool {
