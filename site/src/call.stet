@@ -566,12 +566,6 @@ pub proof fn same_answers_same_step(one: Call, other: Call) {
   require one.is_double_checking == other.is_double_checking
   require one.is_cut_short == other.is_cut_short and one.has_danger() == other.has_danger()
   claim one.step() == other.step()
-
-  prove one.next_second_look() == other.next_second_look()
-  prove every sign: Question { one.is_worth_asking(sign) == other.is_worth_asking(sign) }
-  prove one.needs_garage() == other.needs_garage()
-  prove every sign: Question { one.is_due(sign) == other.is_due(sign) }
-  prove one.next_question() == other.next_question()
 }
 
 // Changes an earlier answer. The others stay, so that the caller needn't walk round again.
