@@ -11,6 +11,8 @@ const warning =
 
 const come_out = "To be safe, please come out of the garage now, and stay out."
 
+const to_meter = "That changes things. Could you go back to the meter for a moment?"
+
 test "a doubt that Back took off the answers is still on the slip, even after a reload" {
   tab = open_call("nyyyn?")
   for _ in 0..2 { tab.click("Back") }
@@ -70,6 +72,27 @@ test "a caller who grows unsure in the garage is told to come out, though the sl
   expect not tab.is_visible(come_out) and not tab.is_visible(warning)
 }
 
+test "a caller who was sent to the meter as the call ended is still told to come out" {
+  tab = open_call("nynnnnn")
+  for control in ["Gray box marked BATTERY: Yes", "End the call here", "{check}: Can't tell"] {
+    tab.click(control)
+  }
+
+  if each(false, true) { tab.reload() }
+  expect said_on(tab) == [come_out] and tab.texts(css(".stamp")) == ["Not settled"]
+  expect not copied_text(tab).contains("come out")
+}
+
+test "a caller who's wanted at the meter is told to come out, and then to go there" {
+  tab = open_call("nynnnnn")
+  tab.click("Gray box marked BATTERY: Yes")
+  tab.click("{check}: Can't tell")
+  expect question_on(tab).contains("second, smaller meter")
+  expect said_on(tab) == ["{come_out} {to_meter}"]
+  tab.click("{check}: No")
+  expect said_on(tab) == [to_meter]
+}
+
 test "on a card, the words to come out replace those to stay out, until the next answer" {
   tab = open_call("nynnnn")
   tab.click("{check}: Can't tell")
@@ -100,7 +123,6 @@ test "a caller who never went in, or has come out, isn't told to come out" {
 }
 
 test "a caller who's needed at the meter is told to come out only if the doubt came first" {
-  to_meter = "That changes things. Could you go back to the meter for a moment?"
   tab = open_call("nynnnn")
   tab.click("{check}: Can't tell")
   tab.click("Gray box marked BATTERY: Yes")
