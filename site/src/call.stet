@@ -596,14 +596,11 @@ pub fn Call.correct(edit self, question: Question, answer: Answer) {
     question == :garage_check and old @has_answered(question) and not old @has_danger()
   claim @has_doubt() == if is_rechecked { answer == :cant_tell } else { old @has_doubt() }
 
-  // A caller who's inside when the garage comes into doubt is told to come out, and one who's
-  // outside isn't. No other correction brings those words, and only another answer to that check
-  // ends them.
+  // When the garage comes into doubt, the caller is told to come out before anything else, wherever
+  // they were last sent. No other correction brings those words, and only another answer to that
+  // check ends them.
   spec is_new_doubt = is_rechecked and answer == :cant_tell and not old @has_doubt()
-  claim if is_new_doubt and old @last_directions is some(given) {
-    @to_say().has(:come_out) == (given is :step_in | :back_in)
-  }
-
+  claim if is_new_doubt { @to_say().first() == :come_out }
   claim is_new_doubt or @is_called_out == (old @is_called_out and @has_doubt())
   claim if old @has_answered(question) and not old @has_danger() {
     if is_new_doubt and @is_called_out {

@@ -144,6 +144,18 @@ test "a caller is called out of a garage that's in doubt, if they're in it" (pre
   }
 }
 
+test "however the check becomes Can't tell, the caller hears to stay out" (presses: List<Press>) {
+  var call = Call()
+  for press in presses_for(each("nynnn", "nynnnnn", "nynnn?n", "nss", "n??????n?", "*nnyyynnny"))
+      + presses {
+    was_unsure = call.observations.has(garage_doubt)
+    apply(edit call, press)
+    if call.observations.has(garage_doubt) and not was_unsure {
+      expect call.to_say().first() is some(first) and first.words.contains("stay out")
+    }
+  }
+}
+
 // This goes by the words too. "You can go in" and "stay out" don't fetch anyone from the meter.
 test "a caller who's needed at the other place is told to go there" (presses: List<Press>) {
   var call = Call(), place = Place.start
