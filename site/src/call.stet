@@ -33,7 +33,7 @@ pub type Call {
   pub readonly is_doubt_taken_back: Bool = false,
   // The latest directions that were shown, which the caller is taken to have followed.
   last_directions: Directions? = none,
-  // The garage came into doubt with the caller inside, and the words to come out haven't gone yet.
+  // A correction put the garage in doubt, and the words to come out haven't gone yet.
   is_called_out: Bool = false,
   pub readonly is_double_checking: Bool = false,
   // These are in the order in which they were answered.
@@ -603,7 +603,7 @@ pub fn Call.correct(edit self, question: Question, answer: Answer) {
   claim if is_new_doubt { @to_say().first() == :come_out }
   claim is_new_doubt or @is_called_out == (old @is_called_out and @has_doubt())
   claim if old @has_answered(question) and not old @has_danger() {
-    if is_new_doubt and @is_called_out {
+    if is_new_doubt and old @is_inside() {
       not @is_inside()
     } else {
       @last_directions == (@directions() else old @last_directions)
@@ -617,13 +617,16 @@ pub fn Call.correct(edit self, question: Question, answer: Answer) {
   position = @observations.find_where(seen => seen.question == question) else return
   spot_before = @spot()
   if question == :garage_check and answer != @observations[position].answer {
-    @is_called_out = answer == :cant_tell and @is_inside()
-    if @is_called_out { @last_directions = :come_out }
+    // "Come out" doesn't fetch a caller from the meter, so it only moves one who's inside.
+    if answer == :cant_tell and @is_inside() { @last_directions = :come_out }
+    @is_called_out = answer == :cant_tell
   }
 
   @observations[position].answer = answer
   if answer != :cant_tell { @skipped.retain(marked => marked != question) }
   @replan(spot_before)
+
+  prove if is_new_doubt { @directions() is not some(:step_in | :back_in) }
 }
 
 // This works as a correction does, though it changes no answer.

@@ -82,9 +82,13 @@ test "correcting a safety check to yes ends the call for good" {
   expect call.step() == :get_away
 }
 
-// Moves the caller as the card says to, if it does, and checks where that leaves them.
+// Moves the caller as the card says to, if it does, and checks where that leaves them. "Come out"
+// only moves one who's inside.
 fn follow_card(call: Call, edit standing: Spot) {
-  for given in call.to_say() { standing = leads_to(given) }
+  for given in call.to_say() {
+    if given != :come_out or standing == :in_garage { standing = leads_to(given) }
+  }
+
   if call.step() is :ask(question) { expect standing == call.spot_for(question) }
 }
 
@@ -124,7 +128,8 @@ fn is_inside_after(words: Str, was_inside: Bool) -> Bool {
   was_inside and not ["come out", "meter", "the entrance"].any(way_out => words.contains(way_out))
 }
 
-test "a caller is called out of a garage that's in doubt, if they're in it" (presses: List<Press>) {
+test "a caller is called out when a correction puts the garage in doubt" (presses: List<Press>) {
+  found_safe = Observation { question: :garage_check, answer: :no }
   var call = Call(), is_inside = false, is_due_out = false
   for press in presses_for(each("nynnnnn", "nynnn?n", "nynnnn", "n??????n?", "*nnyyynnny"))
       + presses {
@@ -135,7 +140,7 @@ test "a caller is called out of a garage that's in doubt, if they're in it" (pre
       or (press == :skip_place and before.place_to_skip() is not none)
     if not is_in_doubt or press == :back or is_answer { is_due_out = false }
 
-    if is_in_doubt and is_inside { is_due_out = true }
+    if is_in_doubt and before.observations.has(found_safe) { is_due_out = true }
 
     said = call.to_say()
     for given in said { is_inside = is_inside_after(given.words, is_inside) }

@@ -116,19 +116,30 @@ test "the words outlast an early end and a reload, and go at Back, an emergency 
   expect not tab.is_visible(come_out)
 }
 
-test "a caller who never went in, or has come out, isn't told to come out" {
+test "a caller is told to come out though they were never asked in, or were called out before" {
   tab = open_call(each("nynnn?n", "nynnnnn"))
   for answer in ["Can't tell", "No", "Can't tell"] { tab.click("{check}: {answer}") }
-  expect said_on(tab) == [] and tab.is_visible(warning)
+  expect said_on(tab) == [come_out] and tab.is_visible(warning)
 }
 
-test "a caller who's needed at the meter is told to come out only if the doubt came first" {
+test "a caller who's needed at the meter is told to come out first, whichever change came first" {
   tab = open_call("nynnnn")
   tab.click("{check}: Can't tell")
   tab.click("Gray box marked BATTERY: Yes")
   expect said_on(tab) == ["{come_out} {to_meter}"]
   for answer in ["No", "Can't tell"] { tab.click("{check}: {answer}") }
-  expect said_on(tab) == [to_meter]
+  expect said_on(tab) == ["{come_out} {to_meter}"]
+}
+
+test "the words to come out don't take the place of those to walk back from the meter" {
+  tab = open_call("nynnnn")
+  tab.click("Gray box marked BATTERY: Yes")
+  tab.click("End the call here")
+  tab.click("{check}: Can't tell")
+  tab.click("Gray box marked BATTERY: No")
+  tab.click("Resume the call")
+  expect said_on(tab)
+    == ["Please walk back, but stay out of the garage. Just look from the entrance."]
 }
 
 test "a caller who was invited back in is called out, and told to walk back only from the meter" {
