@@ -1,4 +1,4 @@
-import test_tabs { BrowserTab, css, open_tab, wait }
+import test_tabs { BrowserTab, css, open_blank_tab, open_tab, wait }
 import ./call { Call }
 import ./questions { Answer }
 
@@ -74,6 +74,27 @@ pub fn open_double_checked(answers: Str) -> BrowserTab {
   give(tab, answers)
   tab
 }
+
+pub fn press_keys(tab: BrowserTab, letters: Str) {
+  for letter in letters.chars {
+    tab.press("{letter}")
+    wait(2s)
+  }
+}
+
+pub type Device = desktop | phone
+
+// The call is taken by keys, so nothing has been clicked yet.
+pub fn open_on(device: Device, letters: Str) -> BrowserTab {
+  tab = open_blank_tab()
+  if device == :phone { tab.add_touch_screen() }
+  tab.visit("/")
+  if device == :phone { tab.resize(390, 800) } else { tab.resize(1366, 768) }
+  press_keys(tab, letters)
+  tab
+}
+
+pub fn answers_on(tab: BrowserTab) -> List<Text> { tab.texts(css(".log [aria-pressed=true]")) }
 
 pub fn question_on(tab: BrowserTab) -> Text { tab.texts(css(".question h2")).join("|") }
 

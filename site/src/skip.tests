@@ -1,7 +1,8 @@
 // What the page does when the caller can't get to the meter or the garage.
 import test_tabs { BrowserTab, css, wait }
 import ./helpers {
-  column, copied_text, open_call, open_double_checked, possible_on, question_on, said_on,
+  column, copied_text, open_call, open_double_checked, possible_on, press_keys, question_on,
+  said_on,
 }
 
 with test_tabs
@@ -9,13 +10,6 @@ with test_tabs
 const skipped = "Can't tell (skipped)"
 const check = "Smoke, hissing or swelling in the garage"
 const warning = "The caller didn't rule out smoke"
-
-fn press_keys(tab: BrowserTab, letters: Str) {
-  for letter in letters.chars {
-    tab.press("{letter}")
-    wait(2s)
-  }
-}
 
 fn open_with_keys(letters: Str) -> BrowserTab {
   tab = open_call("")

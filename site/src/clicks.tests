@@ -1,0 +1,86 @@
+import test_tabs { BrowserTab, css, wait }
+import ./helpers { Device, answers_on, open_on, possible_on, question_on }
+
+with test_tabs
+
+// Scrolls a control into view, and gives the point of the window where its middle is.
+fn middle_of(tab: BrowserTab, control: Str) -> (F64, F64) {
+  tab.hover(control)
+  box = tab.bounding_box(control)
+  (box.x + box.width / 2.0, box.y + box.height / 2.0)
+}
+
+// A test can only aim at a point of an element. On a phone's long page, a row is the surer one.
+fn element_at(tab: BrowserTab, y: F64) -> Text {
+  if tab.is_visible(css("dialog")) { return css("dialog") }
+  for number in 1..=tab.count(css(".log li")) {
+    row = css(".log li:nth-child({number})")
+    box = tab.bounding_box(row)
+    if box.y <= y < box.y + box.height { return row }
+  }
+
+  css("html")
+}
+
+// Clicks or taps a point of the window, whatever is there.
+fn click_at(tab: BrowserTab, device: Device, x: F64, y: F64) {
+  element = if device == :phone { element_at(tab, y) } else { css("html") }
+  box = tab.bounding_box(element)
+  if device == :phone {
+    tab.finger_down(element, x - box.x, y - box.y)
+    tab.finger_up()
+  } else {
+    tab.point_at(element, x - box.x, y - box.y)
+    tab.pointer_down()
+    tab.pointer_up()
+  }
+}
+
+fn click_run(tab: BrowserTab, device: Device, control: Str, count: Int, gap: Duration) {
+  (x, y) = middle_of(tab, control)
+  for _ in 0..count {
+    click_at(tab, device, x, y)
+    wait(gap)
+  }
+}
+
+test "a triple click on a correction changes no other answer" {
+  set_time_limit(120s)
+  (letters, control, row) = each(
+    ("nynnynnyy", "Second, smaller meter: Yes", 5),
+    ("nynnynnny", "Cabinet marked GATEWAY: Yes", 2),
+  )
+  tab = open_on(:desktop, letters)
+  var answers = answers_on(tab)
+  click_run(tab, :desktop, control, 3, 300ms)
+  answers[row] = "Yes"
+  expect tab.texts(css(".stamp")) == ["Recheck"] and answers_on(tab) == answers
+}
+
+test "three taps on a correction change no other answer" {
+  set_time_limit(120s)
+  tab = open_on(:phone, "nss")
+  var answers = answers_on(tab)
+  click_run(tab, :phone, "Red SOLAR label: Yes", 3, 300ms)
+  answers[1] = "Yes"
+  expect answers_on(tab) == answers and possible_on(tab) == "A1 A2 A3 B1 B2 B3"
+}
+
+test "three taps on a type's Close don't undo the last answer" {
+  set_time_limit(120s)
+  tab = open_on(:phone, "nny")
+  tab.tap(css(".tile", text: each("A1", "B2", "C3")))
+  wait(2s)
+  click_run(tab, :phone, "Close", 3, 300ms)
+  expect tab.count(css("dialog")) == 0 and tab.is_visible("Type C3: Solo Island")
+}
+
+test "a long run of taps on Yes gives one answer, and a tap after it reports danger" {
+  set_time_limit(120s)
+  tab = open_on(:phone, "nynny")
+  click_run(tab, :phone, css(".answer-yes"), each(4, 8), 200ms)
+  expect answers_on(tab).size == 6 and question_on(tab).starts_with("From the entrance")
+  wait(800ms)
+  tab.tap(css(".answer-yes"))
+  expect tab.is_visible("Get away from the battery now.")
+}
