@@ -1,5 +1,7 @@
 import test_tabs { BrowserTab, css, wait }
-import ./helpers { Device, answers_on, open_on, possible_on, question_on }
+import ./helpers {
+  Device, answers_on, open_on, possible_on, question_on, saved_call, screens, try_each_control,
+}
 
 with test_tabs
 
@@ -82,5 +84,55 @@ test "a long run of taps on Yes gives one answer, and a tap after it reports dan
   expect answers_on(tab).size == 6 and question_on(tab).starts_with("From the entrance")
   wait(800ms)
   tab.tap(css(".answer-yes"))
+  expect tab.is_visible("Get away from the battery now.")
+}
+
+test "whichever control a run begins on, the rest of it changes nothing" {
+  set_time_limit(240s)
+  (letters, opener) = each(screens)
+  tab = open_on(each(Device.all), letters)
+  try_each_control(tab, opener, control => {
+    tab.hover(control)
+    tab.pointer_down()
+    tab.pointer_up()
+    after_first = saved_call(tab)
+    for gap in [100ms, 450ms, 300ms, 500ms, 450ms] {
+      wait(gap)
+      tab.pointer_down()
+      tab.pointer_up()
+      expect saved_call(tab) == after_first
+    }
+  })
+}
+
+test "a click begins a new run just if it's over half a second or 24 px from the one before" {
+  set_time_limit(120s)
+  device = each(Device.all)
+  (gap, right, down, answers_given) = each(
+    (500ms, 0.0, 0.0, 1),
+    (501ms, 0.0, 0.0, 3),
+    (200ms, 23.0, 0.0, 1),
+    (200ms, 25.0, 0.0, 3),
+    (200ms, 16.0, 16.0, 1),
+    (200ms, 18.0, 18.0, 3),
+  )
+  tab = open_on(device, "n")
+  button = tab.bounding_box(css(".answer-cant_tell"))
+  for count in [0.0, 1.0, 2.0] {
+    click_at(tab, device, button.x + 10.0 + count * right, button.y + 10.0 + count * down)
+    wait(gap)
+  }
+
+  expect answers_on(tab).size == 1 + answers_given
+}
+
+test "the red button and the keys work at once in the middle of a run" {
+  set_time_limit(120s)
+  device = each(Device.all)
+  tab = open_on(device, "n")
+  click_run(tab, device, css(".answer-cant_tell"), 3, 100ms)
+  tab.press_in(css(".answer-no"), each("enter", "space", "n"))
+  expect answers_on(tab) == ["No", "Can't tell", "No"]
+  click_run(tab, device, css(".alarm"), 1, 0ms)
   expect tab.is_visible("Get away from the battery now.")
 }

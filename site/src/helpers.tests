@@ -1,4 +1,4 @@
-import test_tabs { BrowserTab, css, open_blank_tab, open_tab, wait }
+import test_tabs { BrowserTab, Role, css, open_blank_tab, open_tab, role, wait }
 import ./call { Call }
 import ./questions { Answer }
 
@@ -92,6 +92,43 @@ pub fn open_on(device: Device, letters: Str) -> BrowserTab {
   if device == :phone { tab.resize(390, 800) } else { tab.resize(1366, 768) }
   press_keys(tab, letters)
   tab
+}
+
+pub fn saved_call(tab: BrowserTab) -> Text { tab.stored(:tab, "call") else "" }
+
+// Between them, these have every kind of control. The second part opens a dialog.
+pub const screens: List<(Str, Str)> = [
+  ("n", ""),
+  ("nynny", ""),
+  ("nynnynnyy", ""),
+  ("y", ""),
+  ("nny", ".tile.named"),
+  ("nny", ".top-bar button:last-child"),
+]
+
+// The buttons and switches are found with Tab, so one that's added later is among them.
+fn controls_on(tab: BrowserTab) -> List<Text> {
+  var controls = List<Text>()
+  loop {
+    tab.press("tab")
+    if tab.count(css("button:focus, input:focus")) == 0 { continue }
+    kind: Role = if tab.count(css("input:focus")) == 1 { :switch } else { :button }
+    control = role(kind, tab.name_of(css("button:focus, input:focus")))
+    if controls.has(control) { return controls }
+    controls.push(control)
+  }
+}
+
+// Calls `attempt` with each control of a screen, which is put back as it was each time.
+pub fn try_each_control(tab: BrowserTab, opener: Str, attempt: fn(Text)) {
+  saved = saved_call(tab)
+  if opener != "" { tab.press_in(css(opener), "enter") }
+  for control in controls_on(tab) {
+    tab.store(:tab, "call", saved)
+    tab.reload()
+    if opener != "" { tab.press_in(css(opener), "enter") }
+    attempt(control)
+  }
 }
 
 pub fn answers_on(tab: BrowserTab) -> List<Text> { tab.texts(css(".log [aria-pressed=true]")) }
