@@ -1,5 +1,5 @@
 import test_tabs { BrowserTab, css }
-import ./helpers { open_call, question_on }
+import ./helpers { click_and_wait, open_call, question_on }
 
 with test_tabs
 
@@ -83,7 +83,7 @@ test "the alarm works whichever control was used last, even one that has since g
     "New call|Cancel",
     "New call|Clear and start",
   )
-  for label in clicks.split('|') { tab.click(label) }
+  for label in clicks.split('|') { click_and_wait(tab, label) }
   raise_alarm(tab, each(Control.all))
   expect shows_only_advice(tab)
 }

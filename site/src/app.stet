@@ -7,6 +7,7 @@ import ./double_check { DoubleCheckSwitch }
 import ./emergency { Emergency }
 import ./keys
 import ./new_call { NewCallButton, NewCallDialog }
+import ./pointer
 import ./possibilities { Possibilities }
 import ./question_card { QuestionCard }
 import ./result { Result }
@@ -23,7 +24,7 @@ task show_each_step {
 }
 
 view Page() {
-  <div id="top" class="page" on.keydown={keys.press(event)}>
+  <div id="top" class="page" on.mount={pointer.watch()} on.keydown={keys.press(event)}>
     <TopBar/>
     if desk.has_save_failed {
       <p class="alert warning screen-only" role="status">

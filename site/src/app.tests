@@ -1,5 +1,5 @@
 import test_tabs { css }
-import ./helpers { give, open_call, open_double_checked, question_on }
+import ./helpers { click_and_wait, give, open_call, open_double_checked, question_on }
 
 with test_tabs
 
@@ -58,7 +58,7 @@ test "a caller who found the garage safe is invited in again after going back to
 
 test "a caller at the garage is sent back when Back reaches a question at the meter" {
   tab = open_call("nynnnn")
-  for _ in 0..2 { tab.click("Back") }
+  for _ in 0..2 { click_and_wait(tab, "Back") }
   expect question_on(tab).contains("near the meter")
   expect tab.has_text(css(".question"), "go back to the meter")
 }
@@ -79,7 +79,7 @@ test "a caller who was kept out is invited in once their Can't tell is changed t
 
 test "a caller who's already in the right place isn't told to move" {
   tab = open_call("nynnn")
-  for _ in 0..2 { tab.click("Back") }
+  for _ in 0..2 { click_and_wait(tab, "Back") }
   give(tab, "n")
   expect tab.is_visible("The caller should still be at the meter.")
   tab.click(each("Back", "Red SOLAR label: Can't tell"))
@@ -107,7 +107,7 @@ test "a double click answers just one question" {
 
 test "Back asks the last question again" {
   tab = open_call("ny")
-  tab.click("Back")
+  click_and_wait(tab, "Back")
   expect question_on(tab).contains("SOLAR")
   tab.click("Back")
   expect tab.is_disabled("Back") and tab.is_disabled("New call")

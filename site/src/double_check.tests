@@ -1,6 +1,7 @@
 import test_tabs { css }
 import ./helpers {
-  column, copied_text, give, open_call, open_double_checked, possible_on, question_on, said_on,
+  click_and_wait, column, copied_text, give, open_call, open_double_checked, possible_on,
+  question_on, said_on,
 }
 
 with test_tabs
@@ -47,7 +48,7 @@ test "turning it doesn't resume a call that was ended early" {
   tab = open_call("nyy")
   tab.click("End the call here")
   for _ in 0..3 {
-    tab.click("Double-check")
+    click_and_wait(tab, "Double-check")
     expect tab.is_visible("Resume the call") and column(tab, 3) == ["No", "Yes", "Yes"]
   }
 }
@@ -61,7 +62,7 @@ test "an early end has nothing to resume, once turning it off has left no questi
 
 test "turning it tells the caller to move, and brings no wait at the garage's check" {
   tab = open_call("nynnn")
-  tab.click("Double-check")
+  click_and_wait(tab, "Double-check")
   expect said_on(tab) == ["That changes things. Could you go back to the meter for a moment?"]
   tab.click("Double-check")
   expect tab.has_text(css(".directions"), "walk to the garage, and stop at the entrance")

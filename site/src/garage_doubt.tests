@@ -1,6 +1,6 @@
 // What the page does when a caller can't tell whether the garage is safe.
 import test_tabs { css }
-import ./helpers { copied_text, give, open_call, question_on, said_on }
+import ./helpers { click_and_wait, copied_text, give, open_call, question_on, said_on }
 
 with test_tabs
 
@@ -15,7 +15,7 @@ const to_meter = "That changes things. Could you go back to the meter for a mome
 
 test "a doubt that Back took off the answers is still on the slip, even after a reload" {
   tab = open_call("nyyyn?")
-  for _ in 0..2 { tab.click("Back") }
+  for _ in 0..2 { click_and_wait(tab, "Back") }
   give(tab, "y")
   tab.reload()
   expect tab.has_text(css(".headline"), "Type B3:") and tab.texts(css(".stamp")) == ["Identified"]
@@ -45,7 +45,7 @@ test "a No, when the check is asked again, ends the doubt" {
 
 test "a new call clears a doubt, even when no answer is left" {
   tab = open_call("nynnn?")
-  for _ in 0..6 { tab.click("Back") }
+  for _ in 0..6 { click_and_wait(tab, "Back") }
   tab.click("New call")
   tab.click("Clear and start")
   give(tab, "nny")

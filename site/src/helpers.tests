@@ -62,6 +62,12 @@ pub fn give(tab: BrowserTab, answers: Str) {
   }
 }
 
+// A second click at the same spot would be part of a run, unless some time has passed.
+pub fn click_and_wait(tab: BrowserTab, target: Str) {
+  tab.click(target)
+  wait(1s)
+}
+
 pub fn open_call(answers: Str) -> BrowserTab {
   tab = open_tab("/")
   give(tab, answers)

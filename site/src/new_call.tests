@@ -1,5 +1,5 @@
 import test_tabs { css }
-import ./helpers { give, open_call }
+import ./helpers { click_and_wait, give, open_call }
 
 with test_tabs
 
@@ -27,7 +27,7 @@ test "keys don't change the call behind the dialog, and work again in the new on
 
 test "a new call can be started after an alarm has interrupted the first try" {
   tab = open_call("ny")
-  tab.click("New call")
+  click_and_wait(tab, "New call")
   tab.press("!")
   tab.click("New call")
   tab.click("Clear and start")

@@ -68,7 +68,13 @@ test "a double click on Yes stops at the check, where a key or a new click still
   tab = open_call("nynny")
   tab.double_click(css(".answer-yes"))
   expect shows_check(tab) and answer_count(tab) == 6 and not tab.is_visible(reminder)
-  if each(true, false) { tab.press("y") } else { tab.click(css(".answer-yes")) }
+  if each(true, false) {
+    tab.press("y")
+  } else {
+    wait(600ms)  // The run is over, but the pause isn't.
+    tab.click(css(".answer-yes"))
+  }
+
   expect tab.is_visible("Get away from the battery now.")
 }
 
@@ -102,39 +108,48 @@ table Gap | time: Duration {
 
 type Moves = List<(Gap, Move)> where it.size <= 16
 
-fn make(tab: BrowserTab, move: Move) {
+fn button_for(move: Move) -> Text? {
   match move {
-    :no_key => tab.press("n")
-    :no_click => click_if_shown(tab, css(".answer-no"))
-    :unsure_key => tab.press("c")
-    :unsure_click => click_if_shown(tab, css(".answer-cant_tell"))
-    :back => tab.press("backspace")
-    :end => click_if_shown(tab, "End the call here")
-    :reload => tab.reload()
-    :correct(is_seen) =>
-      click_if_shown(tab, "Gray box marked BATTERY: {if is_seen { "Yes" } else { "No" }}")
+    :no_click => css(".answer-no")
+    :unsure_click => css(".answer-cant_tell")
+    :end => "End the call here"
+    :correct(is_seen) => "Gray box marked BATTERY: {if is_seen { "Yes" } else { "No" }}"
+    else => none
   }
 }
 
-fn click_if_shown(tab: BrowserTab, target: Str) {
-  if tab.is_visible(target) { tab.click(target) }
+fn make(tab: BrowserTab, move: Move) {
+  match move {
+    :no_key => tab.press("n")
+    :unsure_key => tab.press("c")
+    :back => tab.press("backspace")
+    :reload => tab.reload()
+    else => if button_for(move) is some(button) and tab.is_visible(button) { tab.click(button) }
+  }
 }
 
 test "an answer is refused just in the second after one brought up the check" (moves: Moves) {
   set_time_limit(120s)
   tab = open_call("nynn")
   var since_brought_up: Duration? = none, is_reminded = false
+  var last_clicked: Move? = none, since_clicked = 0s
   for (gap, move) in [(Gap.instant, Move.no_key)] + moves {
     wait(gap.time)
     since_brought_up = since_brought_up.map(time => time + gap.time)
+    since_clicked += gap.time
     is_answer = move is :no_key | :no_click | :unsure_key | :unsure_click and question_on(tab) != ""
     is_refused = is_answer and since_brought_up is some(time) and time < 1s
+    is_repeat = is_answer and last_clicked == move and since_clicked <= 500ms
+    if button_for(move) is some(button) and tab.is_visible(button) {
+      (last_clicked, since_clicked) = (move, 0s)
+    }
+
     (count, saved) = (answer_count(tab), tab.stored(:tab, "call"))
 
     make(tab, move)
-    if is_refused {
+    if is_refused or is_repeat {
       expect tab.stored(:tab, "call") == saved
-      is_reminded = true
+      if is_refused { is_reminded = true }
     } else if is_answer {
       expect answer_count(tab) == count + 1
       since_brought_up = 0s
@@ -142,6 +157,7 @@ test "an answer is refused just in the second after one brought up the check" (m
       expect answer_count(tab) == count - 1
     }
 
+    if move == :reload { last_clicked = none }
     if move == :reload or not shows_check(tab) { (since_brought_up, is_reminded) = (none, false) }
     expect tab.is_visible(reminder) == is_reminded
   }

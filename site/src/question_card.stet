@@ -5,6 +5,7 @@ import ./desk
 import ./drawings/drawing { Drawing }
 import ./evidence { Observation, remaining }
 import ./keys { KeyHint }
+import ./pointer
 import ./questions { Answer, Place, Question, hint, second_look_words, wording }
 
 pub view QuestionCard(question: Question) {
@@ -68,16 +69,11 @@ fn words_before_question(call: Call) -> Text {
   sentences.join(" ")
 }
 
-// After the first of several quick clicks, the rest would answer questions that nobody has read.
-// A button that's pressed from the keyboard has a count of 0.
-fn is_an_answer(click: PointerEvent) -> Bool { click.click_count <= 1 }
-
 view AnswerButton(choice: Observation) {
   <button
     class="answer-{choice.answer.name}"
-    on.click={
-      if is_an_answer(event) { desk.answer(choice.answer) } else { desk.drop_repeat(choice.answer) }
-    }
+    on.click={desk.answer(choice.answer)}
+    on.pointerup={if pointer.is_repeat { desk.drop_repeat(choice.answer) }}
   >
     <b>{choice.answer.label}</b>
     <small>{effect_of(choice)}</small>
@@ -88,7 +84,8 @@ view AnswerButton(choice: Observation) {
 view SkipButton(place: Place) {
   <button
     class="ghost small"
-    on.click={if is_an_answer(event) { desk.skip_place() } else { desk.drop_repeat(:cant_tell) }}
+    on.click={desk.skip_place()}
+    on.pointerup={if pointer.is_repeat { desk.drop_repeat(:cant_tell) }}
   >
     if place == :meter { "Skip the meter" } else { "Skip the garage" }
     <KeyHint shortcut={:skip_place}/>

@@ -61,13 +61,3 @@ test "a second look keeps to the script too" {
   expect call.is_asking_again()
   expect_only_the_script(open_double_checked(answers), call)
 }
-
-// A test's tab can't click three times in a row, so this asks what the button asks.
-test "the third click of a triple click isn't an answer" {
-  expect not is_an_answer(PointerEvent { click_count: 3 })
-}
-
-test "a run of clicks gives one answer, however long it is" (extra_clicks: u8) {
-  clicks = List.filled_by(1 + Int(extra_clicks), at => PointerEvent { click_count: at + 1 })
-  expect clicks.filter(click => is_an_answer(click)).map(click => click.click_count) == [1]
-}

@@ -1,7 +1,8 @@
 // What the page does when Double-check is on, and the answers leave no type.
 import test_tabs { BrowserTab, css, wait }
 import ./helpers {
-  column, copied_text, give, open_call, open_double_checked, possible_on, question_on, said_on,
+  answers_on, click_and_wait, column, copied_text, give, open_call, open_double_checked,
+  possible_on, question_on, said_on,
 }
 
 with test_tabs
@@ -14,8 +15,6 @@ fn looks_again_at(tab: BrowserTab, sign: Str) -> Bool {
   tab.texts(css(".script .eyebrow")) == ["Second look · Read aloud"]
     and question_on(tab).contains(sign)
 }
-
-fn answers_on(tab: BrowserTab) -> List<Text> { tab.texts(css(".log [aria-pressed=true]")) }
 
 test "second looks go upward, and catch a missed label" {
   tab = open_double_checked("nnyyyny")
@@ -59,10 +58,10 @@ test "when they run out the slip says Recheck, and undoing one restores the firs
   give(tab, "?")
   expect possible_on(tab) == "A3 B3" and answers_on(tab)[1] == "Can't tell"
   tab.reload()
-  tab.click("Back")
+  click_and_wait(tab, "Back")
   expect answers_on(tab)[1] == "No" and possible_on(tab) == "" and looks_again_at(tab, "red label")
   expect said_on(tab) == ["{back_to_meter} {again}"]
-  tab.click("Back")
+  click_and_wait(tab, "Back")
   expect looks_again_at(tab, "roof") and answers_on(tab).size == 7
   tab.click("Back")
   expect question_on(tab).contains("roof") and not looks_again_at(tab, "roof")
