@@ -1,5 +1,5 @@
-import test_tabs { css }
-import ./helpers { open_call, question_on }
+import test_tabs { css, wait }
+import ./helpers { answers_on, open_call, question_on }
 
 with test_tabs
 
@@ -50,4 +50,24 @@ test "keys don't answer a question that's behind a dialog" {
   expect tab.count(css(".log li")) == 1
   tab.press("y")
   expect tab.count(css(".log li")) == 2
+}
+
+test "Space and Enter don't repeat a clicked answer, but press one that's reached with Tab" {
+  tab = open_call("nynny")
+  tab.click(css(each(".answer-no", ".answer-yes")))
+  wait(2s)
+  for pressed in ["space", "enter"] { tab.press(pressed) }
+  expect answers_on(tab).size == 6 and question_on(tab).starts_with("From the entrance")
+  tab.press("tab")
+  while not tab.is_focused(css(".answer-no")) { tab.press("shift+tab") }
+  tab.press(each("space", "enter"))
+  expect tab.has_text(css(".directions"), "You can go in now.")
+}
+
+test "Space doesn't repeat a clicked skip" {
+  tab = open_call("n")
+  tab.click("Skip the meter")
+  wait(2s)
+  tab.press("space")
+  expect answers_on(tab).size == 7 and question_on(tab).starts_with("From the entrance")
 }
