@@ -136,3 +136,72 @@ test "the red button and the keys work at once in the middle of a run" {
   click_run(tab, device, css(".alarm"), 1, 0ms)
   expect tab.is_visible("Get away from the battery now.")
 }
+
+// A dialog's own first button takes the focus, so one that's open is shut first.
+fn expect_keys_press_nothing(tab: BrowserTab) {
+  if tab.is_visible(css("dialog")) { tab.press("escape") }
+  wait(20s)  // Any toast has gone by now.
+  before = (saved_call(tab), tab.screen())
+  for pressed in ["space", "enter"] {
+    tab.press(pressed)
+    expect (saved_call(tab), tab.screen()) == before
+  }
+}
+
+test "whichever control was clicked or tapped, Space and Enter then press nothing" {
+  set_time_limit(240s)
+  (letters, opener) = each(screens.filter(screen => screen.1 == ""))
+  (device, is_focused_first) =
+    each<(Device, Bool)>((:desktop, false), (:desktop, true), (:phone, false))
+  tab = open_on(device, letters)
+  try_each_control(tab, opener, control => {
+    if is_focused_first { tab.focus(control) }
+    if device == :phone { tab.tap(control) } else { tab.click(control) }
+    expect_keys_press_nothing(tab)
+  })
+}
+
+test "nor do they after a click on the switch's label, or on the way out of a dialog" {
+  set_time_limit(120s)
+  tab = open_on(:desktop, "nny")
+  for control in each<List<Text>>(
+    [css(".double-check")],
+    [css(".tile.named"), css("dialog header > button:last-child")],
+    [css(".top-bar button:last-child"), css("dialog [autofocus]")],
+  ) {
+    click_run(tab, :desktop, control, 1, 1s)
+  }
+
+  expect_keys_press_nothing(tab)
+}
+
+test "nor do they after a press that slid off its button, or the right button's" {
+  set_time_limit(120s)
+  tab = open_on(:desktop, "n")
+  if each(true, false) {
+    tab.drag(css(".answer-yes"), css(".question h2"))
+  } else {
+    tab.right_click(css(".answer-yes"))
+  }
+
+  expect_keys_press_nothing(tab)
+}
+
+test "a run that ends on a dialog's red button gives it no keys, and none reach the question" {
+  set_time_limit(120s)
+  tab = open_on(:desktop, "n")
+  tab.resize(1024, 860)
+  tile = css(".tile", text: "A1")
+  tab.point_at(tile, 40.0, 40.0)
+  for _ in 0..4 {
+    tab.pointer_down()
+    tab.pointer_up()
+    wait(300ms)
+  }
+
+  expect tab.is_visible(css("dialog .alarm:hover"))
+  pressed = each("space", "enter", "y", "f2")
+  tab.press(pressed)
+  expect tab.is_visible("Get away from the battery now.") == (pressed == "f2")
+  expect pressed == "f2" or answers_on(tab) == ["No"]
+}
