@@ -13,8 +13,9 @@ fn middle_of(tab: BrowserTab, control: Str) -> (F64, F64) {
 }
 
 // A test can only aim at a point of an element. On a phone's long page, a row is the surer one.
-fn element_at(tab: BrowserTab, y: F64) -> Text {
+fn element_at(tab: BrowserTab, device: Device, y: F64) -> Text {
   if tab.is_visible(css("dialog")) { return css("dialog") }
+  if device == :desktop { return css("html") }
   for number in 1..=tab.count(css(".log li")) {
     row = css(".log li:nth-child({number})")
     box = tab.bounding_box(row)
@@ -26,7 +27,7 @@ fn element_at(tab: BrowserTab, y: F64) -> Text {
 
 // Clicks or taps a point of the window, whatever is there.
 fn click_at(tab: BrowserTab, device: Device, x: F64, y: F64) {
-  element = if device == :phone { element_at(tab, y) } else { css("html") }
+  element = element_at(tab, device, y)
   box = tab.bounding_box(element)
   if device == :phone {
     tab.finger_down(element, x - box.x, y - box.y)
@@ -204,4 +205,14 @@ test "a run that ends on a dialog's red button gives it no keys, and none reach 
   tab.press(pressed)
   expect tab.is_visible("Get away from the battery now.") == (pressed == "f2")
   expect pressed == "f2" or answers_on(tab) == ["No"]
+}
+
+test "a clicked button takes the focus from a blank, and Tab goes on from there" {
+  set_time_limit(120s)
+  tab = open_on(:desktop, "nny")
+  tab.type("Caller", "Ann")
+  click_run(tab, :desktop, "Copy as text", 1, 1s)
+  expect not tab.is_focused("Caller") and tab.value("Caller") == "Ann"
+  tab.press("tab")
+  expect tab.is_focused("Print")
 }

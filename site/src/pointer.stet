@@ -1,5 +1,6 @@
-// Only the first of a run of clicks or taps presses anything, since the rest land on whatever has
-// come under the pointer, unread. That's seen to here for the whole page, and not by each control.
+// A click or tap presses a control just once, and that's seen to here for the whole page. The rest
+// of a run would press whatever had come under the pointer, and so would Space or Enter, if the
+// control kept the focus.
 import browser
 
 // A click belongs to the run of the one before, if it's within this time and this many pixels.
@@ -15,7 +16,8 @@ pub var is_repeat = false
 pub fn watch() {
   // A run is counted by releases, since Stet drops some of its clicks before anyone hears of them.
   window.on_pointerup(release => count(release), capture: true)
-  window.on_click(click => drop_if_repeat(click), capture: true)
+  window.on_mousedown(press => withhold_focus(press), capture: true)
+  window.on_click(click => vet(click), capture: true)
 }
 
 fn count(release: MouseEvent) {
@@ -31,9 +33,34 @@ fn is_near(one: MouseEvent, other: MouseEvent) -> Bool {
   (one.client_x - other.client_x).hypot(one.client_y - other.client_y) <= run_reach
 }
 
-fn drop_if_repeat(click: MouseEvent) {
+fn control_under(event: MouseEvent) -> Element? {
+  element = try event.target?.as<Element>()
+  element.closest("button, input")
+}
+
+// A tap ends in a mousedown too, and that's what would give a control the focus.
+fn withhold_focus(press: MouseEvent) {
+  control = control_under(press) else return
+  press.prevent_default()
+
+  // It has the focus for an instant, so that a blank loses it, and Tab goes on from here.
+  control.focus(prevent_scroll: true)
+  take_focus_from(control)
+}
+
+// An open dialog has to keep the focus, or its keys would reach the question behind it.
+fn take_focus_from(control: Element) {
+  if control.closest("dialog") is some(dialog) { dialog.focus(prevent_scroll: true) } else { control.blur() }
+}
+
+fn vet(click: MouseEvent) {
   // A button that's pressed from the keyboard gets a click too, with a `detail` of 0.
-  if click.detail == 0 or not @is_repeat { return }
-  click.prevent_default()
-  click.stop_propagation()
+  if click.detail == 0 { return }
+
+  // A label gives its control the focus as it passes the click on.
+  if control_under(click) is some(control) { take_focus_from(control) }
+  if @is_repeat {
+    click.prevent_default()
+    click.stop_propagation()
+  }
 }
