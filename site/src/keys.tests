@@ -71,3 +71,15 @@ test "Space doesn't repeat a clicked skip" {
   tab.press("space")
   expect answers_on(tab).size == 7 and question_on(tab).starts_with("From the entrance")
 }
+
+test "typing a name with no blank in focus leaves the finding as it was" {
+  tab = open_call("nny")
+  for pressed in ["t", "o", "n", "backspace", "n", "y"] { tab.press(pressed) }
+  expect tab.is_visible("Type C3: Solo Island") and answers_on(tab) == ["No", "No", "Yes"]
+  tab.click("Undo last answer")
+  expect question_on(tab).contains("GATEWAY")
+  tab.press("y")
+  expect tab.is_visible("Type C3: Solo Island")
+  tab.press("backspace")
+  expect question_on(tab).contains("GATEWAY")
+}
