@@ -1,5 +1,5 @@
 import test_tabs { BrowserTab, css, wait }
-import ./helpers { answers_on, click_and_wait, open_call, question_on, saved_call }
+import ./helpers { answers_on, click_and_wait, open_call, question_on }
 
 with test_tabs
 
@@ -143,19 +143,19 @@ test "Backspace goes back unless something was typed astray on this slip" (moves
   tab = open_call("nny")
   var has_typed = false
   for move in moves + [Move.backspace] {
-    before = saved_call(tab)
+    before = tab.screen()
     is_on_slip = tab.is_visible(css(".slip"))
     can_go_back = answers_on(tab).size > 0 or is_on_slip
     make(tab, move)
     if tab.is_visible(css(".emergency")) { return }
 
     if move == :backspace {
-      expect (saved_call(tab) != before) == (can_go_back and not has_typed)
+      expect (tab.screen() != before) == (can_go_back and not has_typed)
     }
 
-    if is_on_slip and move == :undo { expect saved_call(tab) != before }
+    if is_on_slip and move == :undo { expect tab.screen() != before }
     if is_on_slip and move is :type_astray(_) | :type_in_dialog {
-      expect saved_call(tab) == before
+      expect tab.screen() == before
       has_typed = true
     }
 

@@ -50,7 +50,11 @@ fn withhold_focus(press: MouseEvent) {
 
 // An open dialog has to keep the focus, or its keys would reach the question behind it.
 fn take_focus_from(control: Element) {
-  if control.closest("dialog") is some(dialog) { dialog.focus(prevent_scroll: true) } else { control.blur() }
+  if control.closest("dialog") is some(dialog) {
+    dialog.focus(prevent_scroll: true)
+  } else {
+    control.blur()
+  }
 }
 
 fn vet(click: MouseEvent) {
