@@ -20,11 +20,12 @@ claim before desk.clear() { new_call.confirm_clearing returned true }
 task show_each_step {
   restart on desk.step, desk.is_second_look, desk.current.to_say(), desk.alarm_count
 
-  Window.scroll_to("top")
+  // `scroll_to` would also send the next Tab from a clicked answer to the red button.
+  Window.scroll("html", 0, 0)
 }
 
 view Page() {
-  <div id="top" class="page" on.mount={pointer.watch()} on.keydown={keys.press(event)}>
+  <div class="page" on.mount={pointer.watch()} on.keydown={keys.press(event)}>
     <TopBar/>
     if desk.has_save_failed {
       <p class="alert warning screen-only" role="status">

@@ -216,3 +216,12 @@ test "a clicked button takes the focus from a blank, and Tab goes on from there"
   tab.press("tab")
   expect tab.is_focused("Print")
 }
+
+test "Tab goes on from a clicked answer too, though the next card is scrolled into view" {
+  set_time_limit(120s)
+  device = each(Device.all)
+  tab = open_on(device, "n")
+  click_run(tab, device, css(".answer-no"), 1, 1s)
+  tab.press("tab")
+  expect tab.is_focused(css(".answer-cant_tell"))
+}
