@@ -29,7 +29,7 @@ test "the alarm works while a type's details are open" {
 }
 
 test "the alarm works while a new call is being confirmed, and the answers are kept" {
-  answers = each("n", "nny", "??????????????")
+  answers = each("n", "nny", "cccccccccccccc")
   tab = open_call(answers)
   tab.click("New call")
   expect tab.is_visible("Clear and start")

@@ -4,7 +4,7 @@ import ./helpers { give, open_call, possible_on, question_on }
 with test_tabs
 
 test "the log lists each answer" {
-  tab = open_call("ny?")
+  tab = open_call("nyc")
   expect tab.texts(css(".log .subject"))
     == ["Smoke, hissing or swelling", "Red SOLAR label", "Cabinet marked GATEWAY"]
   expect tab.texts(css(".log [aria-pressed=true]")) == ["No", "Yes", "Can't tell"]

@@ -1,5 +1,5 @@
 import test_tabs { css }
-import ./helpers { click_and_wait, give, open_call, open_double_checked, question_on }
+import ./helpers { click_and_wait, give, open_call, question_on }
 
 with test_tabs
 
@@ -19,22 +19,22 @@ test "a call begins with safety, and the caller is told when to move" {
 }
 
 test "a caller who can't tell whether the garage is safe is kept out of it" {
-  tab = open_call(each("nynnn?", "nynnn??"))
+  tab = open_call(each("nynnnc", "nynnncc"))
   expect tab.has_text(css(".directions"), "stay out of the garage")
 }
 
 test "they're asked to stay out before every sign in the garage, in the longest call too" {
-  tab = open_call("?".repeat(8))
+  tab = open_call("c".repeat(8))
   for _ in 0..6 {
     expect tab.has_text(css(".directions"), "stay out of the garage")
-    give(tab, "?")
+    give(tab, "c")
   }
 
   expect question_on(tab) == ""
 }
 
 test "they're still asked to stay out after a correction has sent them back to the meter" {
-  tab = open_call("nynnn?")
+  tab = open_call("nynnnc")
   tab.click("Gray box marked BATTERY: Yes")
   give(tab, "n")
   expect tab.has_text(css(".directions"), "stay out of the garage")
@@ -42,7 +42,7 @@ test "they're still asked to stay out after a correction has sent them back to t
 }
 
 test "they're asked to come out once their No at the garage is changed to Can't tell" {
-  tab = open_call(each("nynnnn", "nynnnn?"))
+  tab = open_call(each("nynnnn", "nynnnnc"))
   tab.click("Smoke, hissing or swelling in the garage: Can't tell")
   expect tab.has_text(css(".directions"), "come out of the garage now, and stay out")
 }
@@ -72,7 +72,7 @@ test "a caller who has just been sent to the garage is sent back if a correction
 }
 
 test "a caller who was kept out is invited in once their Can't tell is changed to No" {
-  tab = open_call("nynnn??")
+  tab = open_call("nynnncc")
   tab.click("Smoke, hissing or swelling in the garage: No")
   expect tab.has_text(css(".question"), "You can go in now.")
 }
@@ -87,7 +87,7 @@ test "a caller who's already in the right place isn't told to move" {
 }
 
 test "the alarm ends the questions at any point, even after the last" {
-  tab = open_call("?".repeat(each(0..=14)))
+  tab = open_call("c".repeat(each(0..=14)))
   tab.click(css(".alarm"))
   expect tab.is_visible("Get away from the battery now.")
   expect tab.is_visible("Hang up and call emergency services.")
@@ -138,5 +138,5 @@ test "the page survives being used at random" {
 
 test "it survives that with Double-check on too" {
   set_time_limit(120s)
-  open_double_checked("nnyyynnnyy").run_random_steps(60)
+  open_call("*nnyyynnnyy").run_random_steps(60)
 }

@@ -12,7 +12,7 @@ test "a call that's settled at the meter never goes to the garage" {
 }
 
 test "a caller who can tell nothing is asked everything, and no type is named" {
-  call = call_with("?".repeat(20))
+  call = call_with("c".repeat(20))
   expect asked(call) == Question.all
   expect call.step() == :conclude(:several_fit)
 }
@@ -94,7 +94,7 @@ fn follow_card(call: Call, edit standing: Spot) {
 
 test "a caller who moves only when told to is always in the right place" (presses: List<Press>) {
   var call = Call(), standing = Spot.anywhere
-  for press in presses_for(each("", "nss", "nynnn", "n??????n?", "n????????", "*nnyyynnnyy"))
+  for press in presses_for(each("", "nss", "nynnn", "nccccccnc", "ncccccccc", "*nnyyynnnyy"))
       + presses {
     apply(edit call, press)
     follow_card(call, edit standing)
@@ -103,7 +103,7 @@ test "a caller who moves only when told to is always in the right place" (presse
 
 test "the slip has a doubt just when that was the last word on the garage" (presses: List<Press>) {
   var call = Call(), is_unsure = false
-  for press in presses_for(each("nyyyn?", "nynnnn", "n????????", "*nnyyynn?yy")) + presses {
+  for press in presses_for(each("nyyync", "nynnnn", "ncccccccc", "*nnyyynncyy")) + presses {
     apply(edit call, press)
     if call.observations.first_where(seen => seen.question == :garage_check) is some(listed) {
       is_unsure = listed.answer == :cant_tell
@@ -131,7 +131,7 @@ fn is_inside_after(words: Str, was_inside: Bool) -> Bool {
 test "a caller is called out when a correction puts the garage in doubt" (presses: List<Press>) {
   found_safe = Observation { question: :garage_check, answer: :no }
   var call = Call(), is_inside = false, is_due_out = false
-  for press in presses_for(each("nynnnnn", "nynnn?n", "nynnnn", "n??????n?", "*nnyyynnny"))
+  for press in presses_for(each("nynnnnn", "nynnncn", "nynnnn", "nccccccnc", "*nnyyynnny"))
       + presses {
     before = copy call
     apply(edit call, press)
@@ -151,7 +151,7 @@ test "a caller is called out when a correction puts the garage in doubt" (presse
 
 test "however the check becomes Can't tell, the caller hears to stay out" (presses: List<Press>) {
   var call = Call()
-  for press in presses_for(each("nynnn", "nynnnnn", "nynnn?n", "nss", "n??????n?", "*nnyyynnny"))
+  for press in presses_for(each("nynnn", "nynnnnn", "nynnncn", "nss", "nccccccnc", "*nnyyynnny"))
       + presses {
     was_unsure = call.observations.has(garage_doubt)
     apply(edit call, press)
@@ -165,7 +165,7 @@ test "however the check becomes Can't tell, the caller hears to stay out" (press
 test "a caller who's needed at the other place is told to go there" (presses: List<Press>) {
   var call = Call(), place = Place.start
   for press in presses_for(
-    each("n", "nynnns", "nynnn?**", "nynnnn**", "*nnyyynn?yy", "*nnyyynnnyy")
+    each("n", "nynnns", "nynnnc**", "nynnnn**", "*nnyyynncyy", "*nnyyynnnyy")
   ) + presses {
     apply(edit call, press)
     for given in call.to_say() {

@@ -1,9 +1,11 @@
 import test_tabs { BrowserTab, css, wait }
 import ./helpers {
-  Device, answers_on, open_on, possible_on, question_on, saved_call, screens, try_each_control,
+  Device, answers_on, open_call, possible_on, question_on, saved_call, screens, try_each_control,
 }
 
 with test_tabs
+
+// Each call here is taken by keys, so that nothing has been clicked when the test begins.
 
 // Scrolls a control into view, and gives the point of the window where its middle is.
 fn middle_of(tab: BrowserTab, control: Str) -> (F64, F64) {
@@ -53,7 +55,7 @@ test "a triple click on a correction changes no other answer" {
     ("nynnynnyy", "Second, smaller meter: Yes", 5),
     ("nynnynnny", "Cabinet marked GATEWAY: Yes", 2),
   )
-  tab = open_on(:desktop, letters)
+  tab = open_call(letters, by: :keys, device: :desktop)
   var answers = answers_on(tab)
   click_run(tab, :desktop, control, 3, 300ms)
   answers[row] = "Yes"
@@ -62,7 +64,7 @@ test "a triple click on a correction changes no other answer" {
 
 test "three taps on a correction change no other answer" {
   set_time_limit(120s)
-  tab = open_on(:phone, "nss")
+  tab = open_call("nss", by: :keys, device: :phone)
   var answers = answers_on(tab)
   click_run(tab, :phone, "Red SOLAR label: Yes", 3, 300ms)
   answers[1] = "Yes"
@@ -71,7 +73,7 @@ test "three taps on a correction change no other answer" {
 
 test "three taps on a type's Close don't undo the last answer" {
   set_time_limit(120s)
-  tab = open_on(:phone, "nny")
+  tab = open_call("nny", by: :keys, device: :phone)
   tab.tap(css(".tile", text: each("A1", "B2", "C3")))
   wait(2s)
   click_run(tab, :phone, "Close", 3, 300ms)
@@ -80,7 +82,7 @@ test "three taps on a type's Close don't undo the last answer" {
 
 test "a long run of taps on Yes gives one answer, and a tap after it reports danger" {
   set_time_limit(120s)
-  tab = open_on(:phone, "nynny")
+  tab = open_call("nynny", by: :keys, device: :phone)
   click_run(tab, :phone, css(".answer-yes"), each(4, 8), 200ms)
   expect answers_on(tab).size == 6 and question_on(tab).starts_with("From the entrance")
   wait(800ms)
@@ -91,7 +93,7 @@ test "a long run of taps on Yes gives one answer, and a tap after it reports dan
 test "whichever control a run begins on, the rest of it changes nothing" {
   set_time_limit(240s)
   (letters, opener) = each(screens)
-  tab = open_on(each(Device.all), letters)
+  tab = open_call(letters, by: :keys, device: each(Device.all))
   try_each_control(tab, opener, control => {
     tab.hover(control)
     tab.pointer_down()
@@ -117,7 +119,7 @@ test "a click begins a new run just if it's over half a second or 24 px from the
     (200ms, 16.0, 16.0, 1),
     (200ms, 18.0, 18.0, 3),
   )
-  tab = open_on(device, "n")
+  tab = open_call("n", by: :keys, device: device)
   button = tab.bounding_box(css(".answer-cant_tell"))
   for count in [0.0, 1.0, 2.0] {
     click_at(tab, device, button.x + 10.0 + count * right, button.y + 10.0 + count * down)
@@ -130,7 +132,7 @@ test "a click begins a new run just if it's over half a second or 24 px from the
 test "the red button and the keys work at once in the middle of a run" {
   set_time_limit(120s)
   device = each(Device.all)
-  tab = open_on(device, "n")
+  tab = open_call("n", by: :keys, device: device)
   click_run(tab, device, css(".answer-cant_tell"), 3, 100ms)
   tab.press_in(css(".answer-no"), each("enter", "space", "n"))
   expect answers_on(tab) == ["No", "Can't tell", "No"]
@@ -154,7 +156,7 @@ test "whichever control was clicked or tapped, Space and Enter then press nothin
   (letters, opener) = each(screens.filter(screen => screen.1 == ""))
   (device, is_focused_first) =
     each<(Device, Bool)>((:desktop, false), (:desktop, true), (:phone, false))
-  tab = open_on(device, letters)
+  tab = open_call(letters, by: :keys, device: device)
   try_each_control(tab, opener, control => {
     if is_focused_first { tab.focus(control) }
     if device == :phone { tab.tap(control) } else { tab.click(control) }
@@ -164,7 +166,7 @@ test "whichever control was clicked or tapped, Space and Enter then press nothin
 
 test "nor do they after a click on the switch's label, or on the way out of a dialog" {
   set_time_limit(120s)
-  tab = open_on(:desktop, "nny")
+  tab = open_call("nny", by: :keys, device: :desktop)
   for control in each<List<Text>>(
     [css(".double-check")],
     [css(".tile.named"), css("dialog header > button:last-child")],
@@ -178,7 +180,7 @@ test "nor do they after a click on the switch's label, or on the way out of a di
 
 test "nor do they after a press that slid off its button, or the right button's" {
   set_time_limit(120s)
-  tab = open_on(:desktop, "n")
+  tab = open_call("n", by: :keys, device: :desktop)
   if each(true, false) {
     tab.drag(css(".answer-yes"), css(".question h2"))
   } else {
@@ -190,7 +192,7 @@ test "nor do they after a press that slid off its button, or the right button's"
 
 test "a run that ends on a dialog's red button gives it no keys, and none reach the question" {
   set_time_limit(120s)
-  tab = open_on(:desktop, "n")
+  tab = open_call("n", by: :keys, device: :desktop)
   tab.resize(1024, 860)
   tile = css(".tile", text: "A1")
   tab.point_at(tile, 40.0, 40.0)
@@ -209,7 +211,7 @@ test "a run that ends on a dialog's red button gives it no keys, and none reach 
 
 test "a clicked button takes the focus from a blank, and Tab goes on from there" {
   set_time_limit(120s)
-  tab = open_on(:desktop, "nny")
+  tab = open_call("nny", by: :keys, device: :desktop)
   tab.type("Caller", "Ann")
   click_run(tab, :desktop, "Copy as text", 1, 1s)
   expect not tab.is_focused("Caller") and tab.value("Caller") == "Ann"
@@ -220,7 +222,7 @@ test "a clicked button takes the focus from a blank, and Tab goes on from there"
 test "Tab goes on from a clicked answer too, though the next card is scrolled into view" {
   set_time_limit(120s)
   device = each(Device.all)
-  tab = open_on(device, "n")
+  tab = open_call("n", by: :keys, device: device)
   click_run(tab, device, css(".answer-no"), 1, 1s)
   tab.press("tab")
   expect tab.is_focused(css(".answer-cant_tell"))

@@ -1,7 +1,6 @@
 import test_tabs { css }
 import ./helpers {
-  click_and_wait, column, copied_text, give, open_call, open_double_checked, possible_on,
-  question_on, said_on,
+  click_and_wait, column, copied_text, give, open_call, possible_on, question_on, said_on,
 }
 
 with test_tabs
@@ -29,7 +28,7 @@ test "turning it on at the slip asks more signs, until the type is confirmed" {
 }
 
 test "a finding that the caller can't back up is only identified" {
-  tab = open_double_checked("nny" + "?".repeat(11))
+  tab = open_call("*nny" + "c".repeat(11))
   note = "Rests on a single answer: Red SOLAR label (no); Cabinet marked GATEWAY (yes)."
   expect tab.texts(css(".headline, .stamp")) == ["Type C3: Solo Island", "Identified"]
   expect column(tab, 1).size == 14 and tab.texts(css(".notes li")).last() == note
@@ -37,7 +36,7 @@ test "a finding that the caller can't back up is only identified" {
 }
 
 test "there's no switch in an emergency, and it's still on for the next call" {
-  tab = open_double_checked("y")
+  tab = open_call("*y")
   expect not tab.is_visible("Double-check")
   tab.click("New call")
   tab.click("Clear and start")
@@ -54,7 +53,7 @@ test "turning it doesn't resume a call that was ended early" {
 }
 
 test "an early end has nothing to resume, once turning it off has left no question" {
-  tab = open_double_checked("nny")
+  tab = open_call("*nny")
   tab.click("End the call here")
   tab.click("Double-check")
   expect tab.is_visible("Undo last answer") and not tab.is_visible("Resume the call")

@@ -26,13 +26,13 @@ fn expect_whole_advice(tab: BrowserTab) {
 }
 
 test "the alarm gives the whole advice, wherever the caller is" {
-  tab = open_call(each("", "ny", "nynnnn", "nynnn?", "nny", "??????????????"))
+  tab = open_call(each("", "ny", "nynnnn", "nynnnc", "nny", "cccccccccccccc"))
   tab.press("!")
   expect_whole_advice(tab)
 }
 
 test "a yes to a safety check gives the whole advice, which outlasts a reload" {
-  tab = open_call(each("y", "nynnny", "???????y"))
+  tab = open_call(each("y", "nynnny", "cccccccy"))
   expect_whole_advice(tab)
   tab.reload()
   expect_whole_advice(tab)
@@ -58,7 +58,7 @@ test "the slip has an observation for a danger that was reported unasked" {
 }
 
 test "a slip lists one report of danger if it's an emergency's, and otherwise none" {
-  tab = open_call(each("", "y", "?", "ny", "nynnny", "nynnn?", "nny", "??????????????"))
+  tab = open_call(each("", "y", "c", "ny", "nynnny", "nynnnc", "nny", "cccccccccccccc"))
   if tab.count(css(".question")) == 1 { tab.click("End the call here") }
   for _ in 0..each(0..=2) { tab.press("!") }
   reports = tab.count(css(".stamp", text: "Emergency"))

@@ -14,7 +14,7 @@ const come_out = "To be safe, please come out of the garage now, and stay out."
 const to_meter = "That changes things. Could you go back to the meter for a moment?"
 
 test "a doubt that Back took off the answers is still on the slip, even after a reload" {
-  tab = open_call("nyyyn?")
+  tab = open_call("nyyync")
   for _ in 0..2 { click_and_wait(tab, "Back") }
   give(tab, "y")
   tab.reload()
@@ -29,7 +29,7 @@ test "a doubt that Back took off the answers is still on the slip, even after a 
 }
 
 test "a No, when the check is asked again, ends the doubt" {
-  tab = open_call("nynnn?")
+  tab = open_call("nynnnc")
   tab.click("Back")
   give(tab, "nn")
   expect tab.has_text(css(".headline"), "Type A1:")
@@ -44,7 +44,7 @@ test "a No, when the check is asked again, ends the doubt" {
 }
 
 test "a new call clears a doubt, even when no answer is left" {
-  tab = open_call("nynnn?")
+  tab = open_call("nynnnc")
   for _ in 0..6 { click_and_wait(tab, "Back") }
   tab.click("New call")
   tab.click("Clear and start")
@@ -54,7 +54,7 @@ test "a new call clears a doubt, even when no answer is left" {
 }
 
 test "an emergency's slip keeps the doubt's row, but only tells the van to keep away" {
-  tab = open_call("nynnn?")
+  tab = open_call("nynnnc")
   tab.click("Back")
   tab.press("!")
   expect tab.texts(css(".observations td:last-child"))[5..]
@@ -97,7 +97,7 @@ test "on a card, the words to come out replace those to stay out, until the next
   tab = open_call("nynnnn")
   tab.click("{check}: Can't tell")
   expect question_on(tab).contains("BACKUP") and said_on(tab) == [come_out]
-  give(tab, "?")
+  give(tab, "c")
   expect question_on(tab).contains("ESSENTIAL LOADS")
   expect said_on(tab)
     == ["To be safe, stay out of the garage. Just tell me what you can see from there."]
@@ -117,7 +117,7 @@ test "the words outlast an early end and a reload, and go at Back, an emergency 
 }
 
 test "a caller is told to come out though they were never asked in, or were called out before" {
-  tab = open_call(each("nynnn?n", "nynnnnn"))
+  tab = open_call(each("nynnncn", "nynnnnn"))
   for answer in ["Can't tell", "No", "Can't tell"] { tab.click("{check}: {answer}") }
   expect said_on(tab) == [come_out] and tab.is_visible(warning)
 }

@@ -1,20 +1,6 @@
-import test_tabs { BrowserTab, Role, css, open_blank_tab, open_tab, role, wait }
+import test_tabs { BrowserTab, Role, css, open_blank_tab, role, wait }
 import ./call { Call }
 import ./questions { Answer }
-
-// The tests write a call's answers as letters, such as "ny?", where "?" is "Can't tell". An "s"
-// skips a place.
-table answer_for(letter: u8) -> Answer {
-  'y'  => :yes
-  'n'  => :no
-  else => :cant_tell
-}
-
-pub fn call_with(answers: Str) -> Call {
-  var call = Call()
-  for letter in answers.bytes { call.answer(answer_for(letter)) }
-  call
-}
 
 pub type Press =
   | answer(Answer)
@@ -40,64 +26,58 @@ pub fn apply(edit call: Call, press: Press) {
   }
 }
 
-// A "*" among the answers turns the Double-check switch.
-pub fn presses_for(answers: Str) -> List<Press> {
-  answers.bytes.map(letter => match letter {
-    '*' => Press.turn_switch
+// The tests write a call as letters, such as "*nycs". They're the page's own keys, and a "*" turns
+// the Double-check switch, which has none.
+pub fn presses_for(letters: Str) -> List<Press> {
+  letters.bytes.map(letter => match letter {
+    'y' => Press.answer(:yes)
+    'n' => Press.answer(:no)
+    'c' => Press.answer(:cant_tell)
     's' => Press.skip_place
-    else => Press.answer(answer_for(letter))
+    '*' => Press.turn_switch
+    else => panic("a call is written with y, n, c, s and *")
   })
 }
 
-// Each answer is followed by the time that it takes to read the next question.
-pub fn give(tab: BrowserTab, answers: Str) {
-  for letter in answers.bytes {
-    if letter == 's' {
-      tab.press("s")
-    } else {
-      tab.click(css(".answers b", text: answer_for(letter).label))
+pub fn call_with(letters: Str) -> Call {
+  var call = Call()
+  for press in presses_for(letters) { apply(edit call, press) }
+  call
+}
+
+pub type Hand = clicks | keys
+
+// Each press is followed by the time that it takes to read the next question.
+pub fn give(tab: BrowserTab, letters: Str, by: Hand = :clicks) {
+  for at, press in presses_for(letters) {
+    match press {
+      :turn_switch => tab.click("Double-check")
+      _ if by == :keys => tab.press(letters[at..at + 1])
+      :answer(answer) => tab.click(css(".answers b", text: answer.label))
+      else => tab.click(css(".question button", showing: "Skip the"))
     }
 
     wait(2s)
   }
 }
 
+pub type Device = desktop | phone
+
+// Naming a device gives the window its size, and a phone its touch screen.
+pub fn open_call(letters: Str, by: Hand = :clicks, device: Device? = none) -> BrowserTab {
+  tab = open_blank_tab()
+  if device == :phone { tab.add_touch_screen() }
+  tab.visit("/")
+  if device == :phone { tab.resize(390, 800) }
+  if device == :desktop { tab.resize(1366, 768) }
+  give(tab, letters, by: by)
+  tab
+}
+
 // A second click at the same spot would be part of a run, unless some time has passed.
 pub fn click_and_wait(tab: BrowserTab, target: Str) {
   tab.click(target)
   wait(1s)
-}
-
-pub fn open_call(answers: Str) -> BrowserTab {
-  tab = open_tab("/")
-  give(tab, answers)
-  tab
-}
-
-pub fn open_double_checked(answers: Str) -> BrowserTab {
-  tab = open_tab("/")
-  tab.click("Double-check")
-  give(tab, answers)
-  tab
-}
-
-pub fn press_keys(tab: BrowserTab, letters: Str) {
-  for letter in letters.chars {
-    tab.press("{letter}")
-    wait(2s)
-  }
-}
-
-pub type Device = desktop | phone
-
-// The call is taken by keys, so nothing has been clicked yet.
-pub fn open_on(device: Device, letters: Str) -> BrowserTab {
-  tab = open_blank_tab()
-  if device == :phone { tab.add_touch_screen() }
-  tab.visit("/")
-  if device == :phone { tab.resize(390, 800) } else { tab.resize(1366, 768) }
-  press_keys(tab, letters)
-  tab
 }
 
 pub fn saved_call(tab: BrowserTab) -> Text { tab.stored(:tab, "call") else "" }
@@ -152,4 +132,9 @@ pub fn column(tab: BrowserTab, number: Int) -> List<Text> {
 pub fn copied_text(tab: BrowserTab) -> Text {
   tab.click("Copy as text")
   tab.copied() else panic("nothing was copied")
+}
+
+test "a skip's letter skips a place, with or without a page" with test_tabs {
+  expect call_with("ns").observations.size == 7
+  expect answers_on(open_call("ns", by: each(Hand.all))).size == 7
 }

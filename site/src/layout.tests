@@ -1,6 +1,6 @@
 import test_tabs { BrowserTab, css }
 import ./questions { Question }
-import ./helpers { column, give, open_call, open_double_checked }
+import ./helpers { column, give, open_call }
 
 with test_tabs
 
@@ -19,7 +19,7 @@ test "the question, its answers, the possibilities and the alarm are in view tog
       expect is_in_window(tab, part, height)
     }
 
-    give(tab, "?")
+    give(tab, "c")
     expect not tab.overflows_horizontally(css("html"))
   }
 }
@@ -49,7 +49,7 @@ test "no button in the top bar or on a card is cut off, in the narrowest window"
 test "a second look comes into view, and its longer words move no button" {
   set_time_limit(120s)
   (width, height) = each((390, 760), (1280, 720))
-  tab = open_double_checked("nnyyynn?")
+  tab = open_call("*nnyyynnc")
   tab.resize(width, height)
   buttons = tab.bounding_box(css(".answers"))
   expect not buttons.overlaps(tab.bounding_box(css(".possibilities")))
@@ -63,7 +63,7 @@ test "a second look comes into view, and its longer words move no button" {
 }
 
 test "the advice comes into view when the alarm is raised from the foot of the slip" {
-  tab = open_call("nyn?y?nny")
+  tab = open_call("nyncycnny")
   tab.resize(390, 760)
   tab.click("Taken by")
   expect not is_in_window(tab, ".route", 760)
@@ -92,7 +92,7 @@ test "F2 in a blank puts the advice in view, even from an emergency's own slip" 
 }
 
 test "the direction to stay out comes into view when the garage's check is corrected on a phone" {
-  tab = open_call("n??????n??")
+  tab = open_call("nccccccncc")
   tab.resize(390, 760)
   tab.click("Smoke, hissing or swelling in the garage: Can't tell")
   expect is_in_window(tab, ".directions", 760)
@@ -118,7 +118,7 @@ test "the words to come out are brought into view above the slip, and aren't pri
 
 test "whichever answer is corrected, any new words to read aloud come into view" {
   set_time_limit(120s)
-  tab = open_call("nyn?y?n?")
+  tab = open_call("nyncycnc")
   tab.resize(390, 600)
   spoken = css(".directions, .question h2")
   for row in reverse 1..=8 {
@@ -225,14 +225,14 @@ const sheet_height = 960
 test "the longest slips fit one sheet, and the width of a screen" {
   set_time_limit(120s)
   (answers, is_emergency) = each(
-    ("nny???????????", false),
+    ("nnyccccccccccc", false),
     ("nnysns", false),
-    ("?ss", false),
-    ("?????????nyny?", false),
-    ("??????????????", false),
-    ("??????????????", true),
+    ("css", false),
+    ("cccccccccnynyc", false),
+    ("cccccccccccccc", false),
+    ("cccccccccccccc", true),
   )
-  tab = open_double_checked(answers)
+  tab = open_call("*{answers}")
   if is_emergency { tab.press("!") }
   for blank in ["Caller", "Address", "Taken by"] { tab.type(blank, "One line") }
   if each(false, true) { add_second_looks(tab) }

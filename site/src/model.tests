@@ -164,7 +164,7 @@ type Presses = List<Press> where it.size <= 30
 
 test "the key and its slip agree with the model, whatever is pressed" (presses: Presses) {
   var call = Call(), model = Model {}
-  for press in presses_for(each("n", "*n", "*nnyyyny", "*nnyyynnnyyy", "n????????????*"))
+  for press in presses_for(each("n", "*n", "*nnyyyny", "*nnyyynnnyyy", "ncccccccccccc*"))
       + presses {
     apply(edit call, press)
     model.apply(press)
@@ -176,7 +176,7 @@ test "the key and its slip agree with the model, whatever is pressed" (presses: 
 test "they agree about skips too, and as Back undoes the whole call" (presses: Presses) {
   clash: List<Press> = [:correct(1, :no), :correct(6, :yes)]
   opening = each(
-    presses_for("*ns") + clash + presses_for("?s"),
+    presses_for("*ns") + clash + presses_for("cs"),
     presses_for("*nnyyynyyys"),
     presses_for("nyns*s"),
     presses_for("nsns"),

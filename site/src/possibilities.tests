@@ -23,7 +23,7 @@ test "a screen reader is told which types are left" {
 }
 
 test "a caller who can never tell leaves all nine, and none is marked" {
-  tab = open_call("?".repeat(14))
+  tab = open_call("c".repeat(14))
   expect possible_on(tab) == "A1 A2 A3 B1 B2 B3 C1 C2 C3"
   expect tab.count(css(".named")) == 0
 }

@@ -1,6 +1,6 @@
 import test_tabs { BrowserTab, css }
 import ./call { Call }
-import ./helpers { apply, call_with, give, open_call, open_double_checked, presses_for }
+import ./helpers { call_with, give, open_call }
 import ./questions { unknown_words }
 
 with test_tabs
@@ -32,7 +32,7 @@ fn expect_only_the_script(tab: BrowserTab, call: Call) {
 }
 
 test "each card has its own directions, question and hint, and no word that isn't known" {
-  answers = each("??????????????", "n??????n??????")
+  answers = each("cccccccccccccc", "nccccccncccccc")
   tab = open_call("")
   for count in 0..answers.size {
     expect_only_the_script(tab, call_with(answers[..count]))
@@ -41,7 +41,7 @@ test "each card has its own directions, question and hint, and no word that isn'
 }
 
 test "the cards keep to the script on the way back to the meter and out again" {
-  answers = each("nynnnn", "nynnn?")
+  answers = each("nynnnn", "nynnnc")
   tab = open_call(answers)
   var call = call_with(answers)
   tab.click("Gray box marked BATTERY: Yes")
@@ -55,9 +55,8 @@ test "the cards keep to the script on the way back to the meter and out again" {
 }
 
 test "a second look keeps to the script too" {
-  answers = each("nnyyyny", "nnyyynn?y", "nnyyynnnyy")
-  var call = Call()
-  for press in presses_for("*{answers}") { apply(edit call, press) }
+  letters = each("*nnyyyny", "*nnyyynncy", "*nnyyynnnyy")
+  call = call_with(letters)
   expect call.is_asking_again()
-  expect_only_the_script(open_double_checked(answers), call)
+  expect_only_the_script(open_call(letters), call)
 }

@@ -4,7 +4,7 @@ import ./helpers { column, copied_text, give, open_call, question_on }
 with test_tabs
 
 test "the slip names the type, with the observations that support it" {
-  tab = open_call("nyn?y?nny")
+  tab = open_call("nyncycnny")
   expect tab.texts(css(".headline, .stamp")) == ["Type B2: Add-on Reserve", "Identified"]
   expect tab.has_text(css(".explanation"), "The battery has an inverter of its own")
   expect tab.has_text(css(".explanation"), "only the circuits on a small second panel stay on")
@@ -46,7 +46,7 @@ test "the van is told which single answers a finding rests on, and of a close ty
 }
 
 test "a type is confirmed once corrections leave no other close" {
-  tab = open_call("n??????n??????")
+  tab = open_call("nccccccncccccc")
   for choice in [
     "Cabinet marked GATEWAY: Yes",
     "Yellow STAYS LIVE warning: Yes",
@@ -102,7 +102,7 @@ test "each type's slip gives its own arrangement and backup, on paper and as tex
 }
 
 test "when several types fit, the slip ticks only what they share" {
-  tab = open_call("nnn?n??")
+  tab = open_call("nnncncc")
   expect tab.texts(css(".headline, .stamp")) == ["2 types still fit", "Not settled"]
   expect tab.is_visible("The caller couldn't see enough, and it could be any of C1, C2.")
   expect tab.texts(css(".is-established .option")) == ["Stands alone, no solar"]
@@ -111,7 +111,7 @@ test "when several types fit, the slip ticks only what they share" {
 }
 
 test "the longest call has all its observations on the slip" {
-  expect column(open_call("?".repeat(14)), 3) == List.filled(14, "Can't tell")
+  expect column(open_call("c".repeat(14)), 3) == List.filled(14, "Can't tell")
 }
 
 test "answers that clash get a slip with nothing ticked" {

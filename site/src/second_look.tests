@@ -1,8 +1,8 @@
 // What the page does when Double-check is on, and the answers leave no type.
 import test_tabs { BrowserTab, css, wait }
 import ./helpers {
-  answers_on, click_and_wait, column, copied_text, give, open_call, open_double_checked,
-  possible_on, question_on, said_on,
+  answers_on, click_and_wait, column, copied_text, give, open_call, possible_on, question_on,
+  said_on,
 }
 
 with test_tabs
@@ -17,7 +17,7 @@ fn looks_again_at(tab: BrowserTab, sign: Str) -> Bool {
 }
 
 test "second looks go upward, and catch a missed label" {
-  tab = open_double_checked("nnyyyny")
+  tab = open_call("*nnyyyny")
   expect looks_again_at(tab, "roof") and possible_on(tab) == "" and said_on(tab) == [again]
   expect tab.name_of(css(".question figure > svg")) == "Drawing: Solar panels on the roof"
   expect tab.texts(css(".answers small")) == ["leaves 0", "leaves 1", "leaves 1"]
@@ -49,13 +49,13 @@ test "second looks go upward, and catch a missed label" {
 }
 
 test "when they run out the slip says Recheck, and undoing one restores the first answer" {
-  tab = open_double_checked("nnyyynyyn")
+  tab = open_call("*nnyyynyyn")
   expect tab.texts(css(".stamp")) == ["Recheck"]
   expect column(tab, 3)
     == ["No", "No (asked twice)", "Yes", "Yes", "Yes", "No", "Yes (asked twice)"]
   tab.press("backspace")
   expect looks_again_at(tab, "red label")
-  give(tab, "?")
+  give(tab, "c")
   expect possible_on(tab) == "A3 B3" and answers_on(tab)[1] == "Can't tell"
   tab.reload()
   click_and_wait(tab, "Back")
@@ -68,7 +68,7 @@ test "when they run out the slip says Recheck, and undoing one restores the firs
 }
 
 test "a second look can send the caller back to the meter, and the next sign into the garage" {
-  tab = open_double_checked("nnyyynnny")
+  tab = open_call("*nnyyynnny")
   expect looks_again_at(tab, "the same box") and said_on(tab) == [again]
   give(tab, "y")
   expect looks_again_at(tab, "red label") and said_on(tab) == ["{back_to_meter} {again}"]
@@ -79,7 +79,7 @@ test "a second look can send the caller back to the meter, and the next sign int
 
 test "a second look keeps a doubtful caller out, outlasts an early end, and needs the switch" {
   stay_out = "To be safe, stay out of the garage. Just tell me what you can see from there."
-  tab = open_double_checked("nnyyynn?y")
+  tab = open_call("*nnyyynncy")
   expect looks_again_at(tab, "the same box") and said_on(tab) == ["{stay_out} {again}"]
   card = tab.texts(css(".question"))
   tab.click("End the call here")
@@ -92,13 +92,13 @@ test "a second look keeps a doubtful caller out, outlasts an early end, and need
 }
 
 test "a caller who grows unsure during a second look is told to come out first" {
-  tab = open_double_checked("nnyyynnny")
+  tab = open_call("*nnyyynnny")
   tab.click("Smoke, hissing or swelling in the garage: Can't tell")
   expect said_on(tab) == ["To be safe, please come out of the garage now, and stay out. {again}"]
 }
 
 test "a correction changes only the new answer, and brings no third look" {
-  tab = open_double_checked("nnyyynyyy")
+  tab = open_call("*nnyyynyyy")
   tab.click("Red SOLAR label: No")
   expect tab.texts(css(".stamp")) == ["Recheck"] and column(tab, 3)[1] == "No (asked twice)"
   tab.click("Red SOLAR label: Can't tell")

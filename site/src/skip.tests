@@ -1,21 +1,12 @@
 // What the page does when the caller can't get to the meter or the garage.
 import test_tabs { BrowserTab, css, wait }
-import ./helpers {
-  column, copied_text, open_call, open_double_checked, possible_on, press_keys, question_on,
-  said_on,
-}
+import ./helpers { column, copied_text, give, open_call, possible_on, question_on, said_on }
 
 with test_tabs
 
 const skipped = "Can't tell (skipped)"
 const check = "Smoke, hissing or swelling in the garage"
 const warning = "The caller didn't rule out smoke"
-
-fn open_with_keys(letters: Str) -> BrowserTab {
-  tab = open_call("")
-  press_keys(tab, letters)
-  tab
-}
 
 fn answer_count(tab: BrowserTab) -> Int { tab.count(css(".log li")) }
 
@@ -25,19 +16,19 @@ fn finding_on(tab: BrowserTab) -> List<Text> { tab.texts(css(".headline, .stamp"
 
 fn expect_no_skip(tab: BrowserTab) {
   before = tab.screen()
-  press_keys(tab, "s")
+  give(tab, "s", by: :keys)
   expect tab.screen() == before and not before.contains("Skip the")
 }
 
 test "the first card can't be skipped, and a type can be found without the meter" {
   tab = open_call("")
   expect_no_skip(tab)
-  press_keys(tab, "n")
+  give(tab, "n", by: :keys)
   tab.click("Skip the meter")
   expect answer_count(tab) == 7 and tab.texts(css(".possibilities [role=status]")) == ["9 of 9"]
   expect tab.has_text(css(".directions"), "walk to the garage")
   wait(2s)
-  press_keys(tab, "nyn")
+  give(tab, "nyn", by: :keys)
   expect finding_on(tab) == ["Type A1: Hybrid Saver", "Identified"]
   expect column(tab, 1).size == 10 and skipped_count(tab) == 6
   for row in 2..=7 {
@@ -47,7 +38,7 @@ test "the first card can't be skipped, and a type can be found without the meter
 }
 
 test "a skip leaves out what wouldn't be asked, and is one step back after a reload" {
-  tab = open_with_keys("nys")
+  tab = open_call("nys", by: :keys)
   expect answer_count(tab) == 6 and not tab.has_text(css(".log"), "roof")
   expect tab.texts(css(".possibilities [role=status]")) == ["6 of 9"]
   tab.reload()
@@ -57,7 +48,7 @@ test "a skip leaves out what wouldn't be asked, and is one step back after a rel
 }
 
 test "skipping the garage brings the slip, where it can be undone" {
-  tab = open_with_keys("nynnynn")
+  tab = open_call("nynnynn", by: :keys)
   tab.click("Skip the garage")
   expect tab.texts(css(".stamp")) == ["Not settled"] and possible_on(tab) == "A1 A2 B1 B2"
   expect column(tab, 3)[7..] == [skipped; 5] and skipped_count(tab) == 5
@@ -68,8 +59,7 @@ test "skipping the garage brings the slip, where it can be undone" {
 }
 
 test "both places can be skipped with Double-check on, and S is only a letter on the slip" {
-  tab = open_double_checked("")
-  press_keys(tab, "nnysns")
+  tab = open_call("*nnysns", by: :keys)
   expect_no_skip(tab)
   for pressed in ["shift+s", "a", "n", "d", "s"] { tab.press_in("Caller", pressed) }
   expect tab.value("Caller") == "Sands"
@@ -78,7 +68,7 @@ test "both places can be skipped with Double-check on, and S is only a letter on
 }
 
 test "a corrected answer loses its mark for good, but still goes with its skip" {
-  tab = open_with_keys("ns")
+  tab = open_call("ns", by: :keys)
   tab.click("Red SOLAR label: No")
   tab.click("Cabinet marked GATEWAY: Yes")
   tab.click("Solar panels on the roof: Can't tell")
@@ -91,17 +81,17 @@ test "a corrected answer loses its mark for good, but still goes with its skip" 
 }
 
 test "a second look can't be skipped" {
-  tab = open_double_checked("nnyyyny")
+  tab = open_call("*nnyyyny")
   expect tab.has_text(css(".script"), "Second look") and question_on(tab).contains("roof")
   expect_no_skip(tab)
-  press_keys(tab, "yynnyn")
+  give(tab, "yynnyn", by: :keys)
   text = copied_text(tab)
   expect text.contains("Red SOLAR label (yes, first said no)")
   expect text.contains("Solar panels on the roof (yes, asked twice)")
 }
 
 test "S does nothing behind a dialog, after an early end or in an emergency" {
-  tab = open_with_keys("n")
+  tab = open_call("n", by: :keys)
   tab.click(each("New call", css(".tile", text: "A1"), "End the call here", css(".alarm")))
   saved = tab.stored(:tab, "call")
   tab.press("s")
@@ -109,7 +99,7 @@ test "S does nothing behind a dialog, after an early end or in an emergency" {
 }
 
 test "a skip starts the wait at the garage's check, and is refused during it" {
-  tab = open_with_keys("nynn")
+  tab = open_call("nynn", by: :keys)
   tab.press(each("s", "n"))
   count = answer_count(tab)
   wait(600ms)
@@ -129,7 +119,7 @@ test "a double click skips one place, whether or not the garage's check comes ne
 }
 
 test "skipping the garage's check keeps the caller out, and warns the van even after Back" {
-  tab = open_with_keys("nss")
+  tab = open_call("nss", by: :keys)
   tab.reload()
   expect said_on(tab) == ["To be safe, stay out of the garage."]
   expect tab.has_text(css(".notes"), warning) and not copied_text(tab).contains("stay out")
@@ -142,7 +132,7 @@ test "skipping the garage's check keeps the caller out, and warns the van even a
 }
 
 test "Back leaves no doubt if the skipped check was changed to No" {
-  tab = open_with_keys("nss")
+  tab = open_call("nss", by: :keys)
   tab.click("{check}: No")
   tab.click("Undo last answer")
   tab.click("End the call here")
@@ -150,12 +140,12 @@ test "Back leaves no doubt if the skipped check was changed to No" {
 }
 
 test "a call that was saved before there were skips still opens" {
-  tab = open_with_keys("nc")
+  tab = open_call("nc", by: :keys)
   saved = tab.stored(:tab, "call") else panic("nothing was saved")
   older = saved.replace(`,"skips":[],"skipped":[]`, "")
   expect not older.contains("skip")
   tab.store(:tab, "call", older)
   tab.reload()
-  press_keys(tab, "ss")
+  give(tab, "ss", by: :keys)
   expect column(tab, 3)[..3] == ["No", "Can't tell", skipped]
 }

@@ -8,7 +8,7 @@ test "each ruled-out type is put down to the first answer that ruled it out" {
 }
 
 test "the arrangement can be established while the backup is still open" {
-  slip = Slip.of(call_with("nnn?n??"))
+  slip = Slip.of(call_with("nnncncc"))
   expect slip.outcome == :unsettled
   expect slip.arrangements().map(it => it.mark) == [:excluded, :excluded, :established]
   expect slip.backups().map(it => it.mark) == [:possible, :possible, :excluded]

@@ -5,7 +5,7 @@ const stays_live = "Circuits may stay live with the grid supply off."
 fn notes_after(answers: Str) -> List<Text> { notes_for_van(Slip.of(call_with(answers))) }
 
 test "the van is warned of live circuits unless backup has been ruled out twice" {
-  var sure = call_with("nnnnn?n")
+  var sure = call_with("nnnnncn")
   sure.correct(:backup_light, :no)
   expect notes_for_van(Slip.of(sure))
     == ["Bring the grid charger kit.", "Rests on a single answer: Red SOLAR label (no)."]
@@ -27,7 +27,7 @@ test "the van is warned of live circuits unless backup has been ruled out twice"
     "Bring the AC coupling kit, and locks for two inverters.",
     "{lone}; Second, smaller meter (yes).",
   ]
-  expect notes_after("nnn?n??").has(stays_live)
+  expect notes_after("nnncncc").has(stays_live)
 
   var call = call_with("nyyn")
   call.correct(:solar_label, :no)
@@ -35,11 +35,11 @@ test "the van is warned of live circuits unless backup has been ruled out twice"
 }
 
 test "the van is told when a safety check was missed or uncertain" {
-  expect notes_after(each("", "?ny", "nnnn?n"))[0]
+  expect notes_after(each("", "cny", "nnnncn"))[0]
     == "The caller didn't rule out smoke, hissing or swelling. Check from a distance first."
 }
 
 test "an unsettled slip lists the signs that would settle it either way" {
-  expect notes_after("nnn?n??").last()
+  expect notes_after("nnncncc").last()
     == "To settle it on site, look for: BACKUP light on the battery; Small ESSENTIAL LOADS panel."
 }

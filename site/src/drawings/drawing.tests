@@ -19,7 +19,7 @@ test "each question's drawing shows the words that the caller is asked to find" 
     lettering = tab.texts(css("figure text")).join(" ")
     for word in words_in_capitals(question_on(tab)) { expect lettering.contains(word) }
     expect lettering.contains(caption(question))
-    give(tab, "?")
+    give(tab, "c")
   }
 }
 
