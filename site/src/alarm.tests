@@ -1,5 +1,6 @@
 import test_tabs { BrowserTab, css }
 import ./helpers { click_and_wait, open_call, question_on }
+import ./sentences { get_away }
 
 with test_tabs
 
@@ -15,9 +16,7 @@ fn raise_alarm(tab: BrowserTab, control: Control) {
 }
 
 fn shows_only_advice(tab: BrowserTab) -> Bool {
-  tab.is_visible("Get away from the battery now.")
-    and question_on(tab) == ""
-    and tab.count(css("dialog")) == 0
+  tab.is_visible(get_away) and question_on(tab) == "" and tab.count(css("dialog")) == 0
 }
 
 test "the alarm works while a type's details are open" {

@@ -1,5 +1,6 @@
 import test_tabs { css }
-import ./helpers { give, open_call, possible_on, question_on }
+import ./helpers { answers_on, give, open_call, possible_on, question_on }
+import ./sentences { get_away }
 
 with test_tabs
 
@@ -7,7 +8,7 @@ test "the log lists each answer" {
   tab = open_call("nyc")
   expect tab.texts(css(".log .subject"))
     == ["Smoke, hissing or swelling", "Red SOLAR label", "Cabinet marked GATEWAY"]
-  expect tab.texts(css(".log [aria-pressed=true]")) == ["No", "Yes", "Can't tell"]
+  expect answers_on(tab) == ["No", "Yes", "Can't tell"]
 }
 
 test "changing an answer to Can't tell brings its types back" {
@@ -36,6 +37,6 @@ test "answers that contradict each other are marked until one is mended" {
 test "changing a safety answer to yes ends the questions" {
   tab = open_call("ny")
   tab.click("Smoke, hissing or swelling: Yes")
-  expect tab.is_visible("Get away from the battery now.")
+  expect tab.is_visible(get_away)
   expect question_on(tab) == "" and tab.count(css(".log")) == 0
 }

@@ -1,5 +1,6 @@
 import test_tabs { css }
 import ./helpers { click_and_wait, give, open_call, question_on }
+import ./sentences { garage_check, get_away, step_in }
 
 with test_tabs
 
@@ -15,7 +16,7 @@ test "a call begins with safety, and the caller is told when to move" {
   give(tab, "nnn")
   expect tab.has_text(css(".directions"), "walk to the garage, and stop at the entrance")
   give(tab, "n")
-  expect tab.has_text(css(".directions"), "You can go in now.")
+  expect tab.has_text(css(".directions"), step_in)
 }
 
 test "a caller who can't tell whether the garage is safe is kept out of it" {
@@ -43,7 +44,7 @@ test "they're still asked to stay out after a correction has sent them back to t
 
 test "they're asked to come out once their No at the garage is changed to Can't tell" {
   tab = open_call(each("nynnnn", "nynnnnc"))
-  tab.click("Smoke, hissing or swelling in the garage: Can't tell")
+  tab.click("{garage_check}: Can't tell")
   expect tab.has_text(css(".directions"), "come out of the garage now, and stay out")
 }
 
@@ -73,8 +74,8 @@ test "a caller who has just been sent to the garage is sent back if a correction
 
 test "a caller who was kept out is invited in once their Can't tell is changed to No" {
   tab = open_call("nynnncc")
-  tab.click("Smoke, hissing or swelling in the garage: No")
-  expect tab.has_text(css(".question"), "You can go in now.")
+  tab.click("{garage_check}: No")
+  expect tab.has_text(css(".question"), step_in)
 }
 
 test "a caller who's already in the right place isn't told to move" {
@@ -89,14 +90,14 @@ test "a caller who's already in the right place isn't told to move" {
 test "the alarm ends the questions at any point, even after the last" {
   tab = open_call("c".repeat(each(0..=14)))
   tab.click(css(".alarm"))
-  expect tab.is_visible("Get away from the battery now.")
+  expect tab.is_visible(get_away)
   expect tab.is_visible("Hang up and call emergency services.")
   expect question_on(tab) == "" and not tab.is_visible("Back")
 }
 
 test "a yes to either safety check ends the questions" {
   tab = open_call(each("y", "nynnny"))
-  expect tab.is_visible("Get away from the battery now.") and question_on(tab) == ""
+  expect tab.is_visible(get_away) and question_on(tab) == ""
 }
 
 test "a double click answers just one question" {
@@ -117,7 +118,7 @@ test "a new call starts only once it's confirmed" {
   tab = open_call("y")
   tab.click("New call")
   tab.click("Cancel")
-  expect tab.is_visible("Get away from the battery now.")
+  expect tab.is_visible(get_away)
   tab.click("New call")
   tab.click("Clear and start")
   expect question_on(tab).starts_with("Have you noticed") and tab.is_disabled("New call")

@@ -1,7 +1,9 @@
 import test_tabs { BrowserTab, css, wait }
 import ./helpers {
-  Device, answers_on, open_call, possible_on, question_on, saved_call, screens, try_each_control,
+  Device, answer_count, answers_on, open_call, possible_on, question_on, saved_call, screens,
+  try_each_control,
 }
+import ./sentences { get_away }
 
 with test_tabs
 
@@ -18,7 +20,7 @@ fn middle_of(tab: BrowserTab, control: Str) -> (F64, F64) {
 fn element_at(tab: BrowserTab, device: Device, y: F64) -> Text {
   if tab.is_visible(css("dialog")) { return css("dialog") }
   if device == :desktop { return css("html") }
-  for number in 1..=tab.count(css(".log li")) {
+  for number in 1..=answer_count(tab) {
     row = css(".log li:nth-child({number})")
     box = tab.bounding_box(row)
     if box.y <= y < box.y + box.height { return row }
@@ -84,10 +86,10 @@ test "a long run of taps on Yes gives one answer, and a tap after it reports dan
   set_time_limit(120s)
   tab = open_call("nynny", by: :keys, device: :phone)
   click_run(tab, :phone, css(".answer-yes"), each(4, 8), 200ms)
-  expect answers_on(tab).size == 6 and question_on(tab).starts_with("From the entrance")
+  expect answer_count(tab) == 6 and question_on(tab).starts_with("From the entrance")
   wait(800ms)
   tab.tap(css(".answer-yes"))
-  expect tab.is_visible("Get away from the battery now.")
+  expect tab.is_visible(get_away)
 }
 
 test "whichever control a run begins on, the rest of it changes nothing" {
@@ -126,7 +128,7 @@ test "a click begins a new run just if it's over half a second or 24 px from the
     wait(gap)
   }
 
-  expect answers_on(tab).size == 1 + answers_given
+  expect answer_count(tab) == 1 + answers_given
 }
 
 test "the red button and the keys work at once in the middle of a run" {
@@ -137,7 +139,7 @@ test "the red button and the keys work at once in the middle of a run" {
   tab.press_in(css(".answer-no"), each("enter", "space", "n"))
   expect answers_on(tab) == ["No", "Can't tell", "No"]
   click_run(tab, device, css(".alarm"), 1, 0ms)
-  expect tab.is_visible("Get away from the battery now.")
+  expect tab.is_visible(get_away)
 }
 
 // A dialog's own first button takes the focus, so one that's open is shut first.
@@ -205,7 +207,7 @@ test "a run that ends on a dialog's red button gives it no keys, and none reach 
   expect tab.is_visible(css("dialog .alarm:hover"))
   pressed = each("space", "enter", "y", "f2")
   tab.press(pressed)
-  expect tab.is_visible("Get away from the battery now.") == (pressed == "f2")
+  expect tab.is_visible(get_away) == (pressed == "f2")
   expect pressed == "f2" or answers_on(tab) == ["No"]
 }
 

@@ -1,5 +1,8 @@
 import test_tabs { css }
-import ./helpers { give, open_call, possible_on, question_on }
+import ./helpers {
+  answer_count, give, open_call, possible_on, question_on, reload_with, saved_call,
+}
+import ./sentences { get_away }
 
 with test_tabs
 
@@ -17,7 +20,7 @@ test "a reload doesn't bring the questions back after an alarm" {
   tab = open_call("nn")
   tab.click(css(".alarm"))
   tab.reload()
-  expect tab.is_visible("Get away from the battery now.") and question_on(tab) == ""
+  expect tab.is_visible(get_away) and question_on(tab) == ""
 }
 
 test "two tabs hold two calls" {
@@ -38,13 +41,12 @@ test "the questions and the alarm work when nothing can be saved" {
   tab.click(css(".alarm"))
   tab.set_storage_full(false)
   tab.type("Caller", "Ann")
-  expect tab.is_visible("Get away from the battery now.")
+  expect tab.is_visible(get_away)
 }
 
 test "a saved call that can't be read is replaced by a new one" {
   tab = open_call("ny")
-  saved = tab.stored(:tab, "call") else panic("nothing was saved")
-  tab.store(:tab, "call", each("[", saved.replace("first_check", "solar_label")))
-  tab.reload()
-  expect question_on(tab).starts_with("Have you noticed") and tab.count(css(".log li")) == 0
+  saved = saved_call(tab)
+  reload_with(tab, each("[", saved.replace("first_check", "solar_label")))
+  expect question_on(tab).starts_with("Have you noticed") and answer_count(tab) == 0
 }

@@ -1,6 +1,10 @@
 import test_tabs { css }
 import ./helpers {
-  click_and_wait, column, copied_text, give, open_call, possible_on, question_on, said_on,
+  answer_count, click_and_wait, column, copied_text, finding_on, give, notes_on, open_call,
+  possible_on, question_on, said_on,
+}
+import ./sentences {
+  back_to_meter, charger_kit, come_out, garage_check, get_away, stays_live, step_in,
 }
 
 with test_tabs
@@ -16,10 +20,9 @@ test "turning it on at the slip asks more signs, until the type is confirmed" {
     == "C1. Stands alone, no solar. No backup. Close, but ruled out by one answer."
   expect tab.texts(css(".answers small")) == ["leaves 1", "leaves 0", "leaves 1"]
   give(tab, "yynnnnnn")
-  expect tab.texts(css(".headline, .stamp")) == ["Type C3: Solo Island", "Confirmed"]
+  expect finding_on(tab) == ["Type C3: Solo Island", "Confirmed"]
   expect column(tab, 1).size == 11 and not column(tab, 1).has("BACKUP light on the battery")
-  expect tab.texts(css(".notes li"))
-    == ["Circuits may stay live with the grid supply off.", "Bring the grid charger kit."]
+  expect notes_on(tab) == [stays_live, charger_kit]
   tab.click("New call")
   tab.click("Clear and start")
   tab.reload()
@@ -30,8 +33,8 @@ test "turning it on at the slip asks more signs, until the type is confirmed" {
 test "a finding that the caller can't back up is only identified" {
   tab = open_call("*nny" + "c".repeat(11))
   note = "Rests on a single answer: Red SOLAR label (no); Cabinet marked GATEWAY (yes)."
-  expect tab.texts(css(".headline, .stamp")) == ["Type C3: Solo Island", "Identified"]
-  expect column(tab, 1).size == 14 and tab.texts(css(".notes li")).last() == note
+  expect finding_on(tab) == ["Type C3: Solo Island", "Identified"]
+  expect column(tab, 1).size == 14 and notes_on(tab).last() == note
   expect copied_text(tab).contains("- {note}\n\nBased only")
 }
 
@@ -62,27 +65,25 @@ test "an early end has nothing to resume, once turning it off has left no questi
 test "turning it tells the caller to move, and brings no wait at the garage's check" {
   tab = open_call("nynnn")
   click_and_wait(tab, "Double-check")
-  expect said_on(tab) == ["That changes things. Could you go back to the meter for a moment?"]
+  expect said_on(tab) == [back_to_meter]
   tab.click("Double-check")
   expect tab.has_text(css(".directions"), "walk to the garage, and stop at the entrance")
   tab.press("n")
-  expect tab.has_text(css(".directions"), "You can go in now.")
+  expect tab.has_text(css(".directions"), step_in)
 }
 
 test "the words to come out outlast a turn of the switch" {
   tab = open_call("nynnnnn")
-  tab.click("Smoke, hissing or swelling in the garage: Can't tell")
+  tab.click("{garage_check}: Can't tell")
   tab.click("Double-check")
-  expect said_on(tab) == [
-    "To be safe, please come out of the garage now, and stay out. That changes things. Could you go back to the meter for a moment?",
-  ]
+  expect said_on(tab) == ["{come_out} {back_to_meter}"]
 }
 
 test "the keys work while the switch has the focus" {
   tab = open_call("n")
   tab.focus("Double-check")
   for pressed in ["space", "y", "c", "backspace"] { tab.press(pressed) }
-  expect tab.is_checked("Double-check") and tab.count(css(".log li")) == 2
+  expect tab.is_checked("Double-check") and answer_count(tab) == 2
   tab.press(each("!", "f2"))
-  expect tab.is_visible("Get away from the battery now.")
+  expect tab.is_visible(get_away)
 }

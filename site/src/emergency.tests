@@ -1,5 +1,6 @@
 import test_tabs { BrowserTab, css }
-import ./helpers { open_call }
+import ./helpers { copied_text, notes_on, open_call }
+import ./sentences { keep_away }
 
 with test_tabs
 
@@ -63,17 +64,14 @@ test "a slip lists one report of danger if it's an emergency's, and otherwise no
   for _ in 0..each(0..=2) { tab.press("!") }
   reports = tab.count(css(".stamp", text: "Emergency"))
   expect tab.count(css(".observations td", text: "Danger reported")) == reports
-  tab.click("Copy as text")
-  copied = tab.copied() else panic("nothing was copied")
+  copied = copied_text(tab)
   expect copied.lines().count(line => line.ends_with("(yes). Danger reported.")) == reports
 }
 
 test "an emergency's slip tells the van to keep away, and nothing else" {
   tab = open_call("y")
-  expect tab.texts(css(".notes li"))
-    == ["Don't attend until emergency services have cleared the site."]
-  tab.click("Copy as text")
-  expect tab.copied() == """
+  expect notes_on(tab) == [keep_away]
+  expect copied_text(tab) == """
     HOME BATTERY INSPECTION SLIP
     No. 0389-1600, Mar 1, 2027, 9:00 AM
 

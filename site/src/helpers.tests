@@ -80,7 +80,14 @@ pub fn click_and_wait(tab: BrowserTab, target: Str) {
   wait(1s)
 }
 
-pub fn saved_call(tab: BrowserTab) -> Text { tab.stored(:tab, "call") else "" }
+pub fn saved_call(tab: BrowserTab) -> Text {
+  tab.stored(:tab, "call") else panic("nothing was saved")
+}
+
+pub fn reload_with(tab: BrowserTab, saved: Str) {
+  tab.store(:tab, "call", saved)
+  tab.reload()
+}
 
 // Between them, these have every kind of control. The second part opens a dialog.
 pub const screens: List<(Str, Str)> = [
@@ -110,8 +117,7 @@ pub fn try_each_control(tab: BrowserTab, opener: Str, attempt: fn(Text)) {
   saved = saved_call(tab)
   if opener != "" { tab.press_in(css(opener), "enter") }
   for control in controls_on(tab) {
-    tab.store(:tab, "call", saved)
-    tab.reload()
+    reload_with(tab, saved)
     if opener != "" { tab.press_in(css(opener), "enter") }
     attempt(control)
   }
@@ -119,11 +125,17 @@ pub fn try_each_control(tab: BrowserTab, opener: Str, attempt: fn(Text)) {
 
 pub fn answers_on(tab: BrowserTab) -> List<Text> { tab.texts(css(".log [aria-pressed=true]")) }
 
+pub fn answer_count(tab: BrowserTab) -> Int { tab.count(css(".log li")) }
+
 pub fn question_on(tab: BrowserTab) -> Text { tab.texts(css(".question h2")).join("|") }
 
 pub fn possible_on(tab: BrowserTab) -> Text { tab.texts(css(".tile:not(.out)")).join(" ") }
 
 pub fn said_on(tab: BrowserTab) -> List<Text> { tab.texts(css(".directions q")) }
+
+pub fn finding_on(tab: BrowserTab) -> List<Text> { tab.texts(css(".headline, .stamp")) }
+
+pub fn notes_on(tab: BrowserTab) -> List<Text> { tab.texts(css(".notes li")) }
 
 pub fn column(tab: BrowserTab, number: Int) -> List<Text> {
   tab.texts(css(".observations td:nth-child({number})"))
@@ -136,5 +148,5 @@ pub fn copied_text(tab: BrowserTab) -> Text {
 
 test "a skip's letter skips a place, with or without a page" with test_tabs {
   expect call_with("ns").observations.size == 7
-  expect answers_on(open_call("ns", by: each(Hand.all))).size == 7
+  expect answer_count(open_call("ns", by: each(Hand.all))) == 7
 }

@@ -1,12 +1,13 @@
 import test_tabs { BrowserTab, css, wait }
-import ./helpers { answers_on, click_and_wait, open_call, question_on }
+import ./helpers { answer_count, answers_on, click_and_wait, open_call, question_on }
+import ./sentences { get_away, step_in }
 
 with test_tabs
 
 test "a whole call can be taken from the keyboard" {
   tab = open_call("")
   for pressed in ["n", "c", "y", "y", "backspace", "n"] { tab.press(pressed) }
-  expect tab.texts(css(".log [aria-pressed=true]")) == ["No", "Can't tell", "Yes", "No"]
+  expect answers_on(tab) == ["No", "Can't tell", "Yes", "No"]
   expect tab.is_visible("Type A3: Hybrid Island")
 }
 
@@ -17,14 +18,14 @@ test "each button shows its own keys" {
 test "no key brings the questions back after the alarm's" {
   tab = open_call("nn")
   for pressed in ["!", "backspace", "n"] { tab.press(pressed) }
-  expect tab.is_visible("Get away from the battery now.") and question_on(tab) == ""
+  expect tab.is_visible(get_away) and question_on(tab) == ""
 }
 
 test "a held key answers once" {
   tab = open_call("")
   tab.key_down("n")
   for _ in 0..3 { tab.key_repeat("n") }
-  expect tab.count(css(".log li")) == 1
+  expect answer_count(tab) == 1
 }
 
 test "Enter, held on an answer's button, answers once" {
@@ -32,7 +33,7 @@ test "Enter, held on an answer's button, answers once" {
   tab.focus(css(".answer-no"))
   tab.key_down("enter")
   for _ in 0..3 { tab.key_repeat("enter") }
-  expect tab.count(css(".log li")) == 1
+  expect answer_count(tab) == 1
 }
 
 test "typing on the slip sets off no shortcut" {
@@ -47,9 +48,9 @@ test "keys don't answer a question that's behind a dialog" {
   tab.click(css(".tile", text: "A1"))
   tab.press("y")
   tab.press("escape")
-  expect tab.count(css(".log li")) == 1
+  expect answer_count(tab) == 1
   tab.press("y")
-  expect tab.count(css(".log li")) == 2
+  expect answer_count(tab) == 2
 }
 
 test "Space and Enter don't repeat a clicked answer, but press one that's reached with Tab" {
@@ -57,11 +58,11 @@ test "Space and Enter don't repeat a clicked answer, but press one that's reache
   tab.click(css(each(".answer-no", ".answer-yes")))
   wait(2s)
   for pressed in ["space", "enter"] { tab.press(pressed) }
-  expect answers_on(tab).size == 6 and question_on(tab).starts_with("From the entrance")
+  expect answer_count(tab) == 6 and question_on(tab).starts_with("From the entrance")
   tab.press("tab")
   while not tab.is_focused(css(".answer-no")) { tab.press("shift+tab") }
   tab.press(each("space", "enter"))
-  expect tab.has_text(css(".directions"), "You can go in now.")
+  expect tab.has_text(css(".directions"), step_in)
 }
 
 test "Space doesn't repeat a clicked skip" {
@@ -69,7 +70,7 @@ test "Space doesn't repeat a clicked skip" {
   tab.click("Skip the meter")
   wait(2s)
   tab.press("space")
-  expect answers_on(tab).size == 7 and question_on(tab).starts_with("From the entrance")
+  expect answer_count(tab) == 7 and question_on(tab).starts_with("From the entrance")
 }
 
 test "typing a name with no blank in focus leaves the finding as it was" {
@@ -145,7 +146,7 @@ test "Backspace goes back unless something was typed astray on this slip" (moves
   for move in moves + [Move.backspace] {
     before = tab.screen()
     is_on_slip = tab.is_visible(css(".slip"))
-    can_go_back = answers_on(tab).size > 0 or is_on_slip
+    can_go_back = answer_count(tab) > 0 or is_on_slip
     make(tab, move)
     if tab.is_visible(css(".emergency")) { return }
 
@@ -171,7 +172,7 @@ test "the alarm and Resume the call work after stray typing, and the next slip s
   way_out = each("Resume the call", "New call", "!", "f2")
   if way_out is "!" | "f2" {
     tab.press(way_out)
-    expect tab.is_visible("Get away from the battery now.")
+    expect tab.is_visible(get_away)
   } else {
     click_and_wait(tab, way_out)
     click_if_shown(tab, "Clear and start")

@@ -1,6 +1,7 @@
 import test_tabs { BrowserTab, css }
+import ./helpers { column, give, open_call, reload_with, saved_call }
 import ./questions { Question }
-import ./helpers { column, give, open_call }
+import ./sentences { garage_check }
 
 with test_tabs
 
@@ -94,7 +95,7 @@ test "F2 in a blank puts the advice in view, even from an emergency's own slip" 
 test "the direction to stay out comes into view when the garage's check is corrected on a phone" {
   tab = open_call("nccccccncc")
   tab.resize(390, 760)
-  tab.click("Smoke, hissing or swelling in the garage: Can't tell")
+  tab.click("{garage_check}: Can't tell")
   expect is_in_window(tab, ".directions", 760)
 }
 
@@ -104,7 +105,7 @@ test "the words to come out are brought into view above the slip, and aren't pri
   tab = open_call("nynnnnn")
   tab.resize(width, height)
   tab.scroll_by(css(".top-bar"), 0.0, 2000.0)
-  tab.click("Smoke, hissing or swelling in the garage: Can't tell")
+  tab.click("{garage_check}: Can't tell")
   words = tab.bounding_box(css(".directions"))
   expect is_in_window(tab, ".directions", height)
   expect words.y + words.height <= tab.bounding_box(css(".slip")).y
@@ -211,9 +212,8 @@ fn add_second_looks(tab: BrowserTab) {
   signs = Question.all.filter(question => not question.is_safety_check())
   look = `{"first":{"question":"SIGN","answer":"yes"},"answer_count":14}`
   looks = signs.map(sign => look.replace("SIGN", sign.name)).join(",")
-  saved = tab.stored(:tab, "call") else panic("nothing was saved")
-  tab.store(:tab, "call", saved.replace(`"second_looks":[`, `"second_looks":[` + looks))
-  tab.reload()
+  saved = saved_call(tab)
+  reload_with(tab, saved.replace(`"second_looks":[`, `"second_looks":[` + looks))
   expect column(tab, 3).count(cell => cell.contains("first said") or cell.contains("twice"))
     == signs.size
 }

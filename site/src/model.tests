@@ -3,6 +3,7 @@
 import ./call { Call }
 import ./helpers { Press, apply, presses_for }
 import ./questions { Answer, Question }
+import ./sentences { stays_live }
 import ./signs { presence }
 import ./slip { Slip }
 import ./slip_wording { notes_for_van, observation_rows }
@@ -156,7 +157,7 @@ fn expect_same(call: Call, model: Model) {
   lone = model.lone().map(row => "{row.subject} ({model.latest(row).name})")
   expect (notes.last() == "Rests on a single answer: {lone.join("; ")}.")
     == (model.stamp() == "Identified")
-  expect notes.has("Circuits may stay live with the grid supply off.")
+  expect notes.has(stays_live)
     == (model.stamp() == "Recheck" or model.types_within(1).any(it => it.backup != :no_backup))
 }
 

@@ -1,13 +1,10 @@
 import test_tabs { BrowserTab, css, wait }
-import ./helpers { open_call, question_on }
+import ./helpers { answer_count, open_call, question_on, saved_call }
+import ./sentences { get_away, read_check_first, step_in }
 
 with test_tabs
 
-const reminder = "Read this check aloud first"
-
 fn shows_check(tab: BrowserTab) -> Bool { question_on(tab).starts_with("From the entrance") }
-
-fn answer_count(tab: BrowserTab) -> Int { tab.count(css(".log li")) }
 
 test "two quick presses of N don't answer the garage's check" {
   tab = open_call("nynn")
@@ -30,16 +27,16 @@ test "No and Can't tell are refused for a second, which a refusal doesn't restar
   wait(500ms)
   make(tab, unsure)
   wait(300ms)
-  expect shows_check(tab) and tab.is_visible(reminder) and answer_count(tab) == 5
+  expect shows_check(tab) and tab.is_visible(read_check_first) and answer_count(tab) == 5
   make(tab, no)
-  expect tab.has_text(css(".question"), "You can go in now") and not tab.is_visible(reminder)
+  expect tab.has_text(css(".question"), step_in) and not tab.is_visible(read_check_first)
 }
 
 test "Yes and the alarm work at once, and the next call has no wait" {
   tab = bring_up_check()
   wait(300ms)
   tab.press(each("y", "!", "f2"))
-  expect tab.is_visible("Get away from the battery now.")
+  expect tab.is_visible(get_away)
   tab.click("New call")
   tab.click("Clear and start")
   for pressed in ["n", "n", "y"] { tab.press(pressed) }
@@ -51,7 +48,7 @@ test "there's no wait when Back, a correction or a reload brings up the check" {
   ways_back: List<List<Move>> = [[:end, :back], [:correct(true), :correct(false)], [:reload]]
   for move in ways_back[each(0..3)] { make(tab, move) }
   tab.press("n")
-  expect tab.has_text(css(".question"), "You can go in now")
+  expect tab.has_text(css(".question"), step_in)
 }
 
 test "a call that's cleared during the second leaves no wait or reminder behind" {
@@ -59,7 +56,7 @@ test "a call that's cleared during the second leaves no wait or reminder behind"
   tab.press("n")
   tab.click("New call")
   tab.click("Clear and start")
-  expect not tab.is_visible(reminder)
+  expect not tab.is_visible(read_check_first)
   tab.press("n")
   expect answer_count(tab) == 1
 }
@@ -67,7 +64,7 @@ test "a call that's cleared during the second leaves no wait or reminder behind"
 test "a double click on Yes stops at the check, where a key or a new click still reports danger" {
   tab = open_call("nynny")
   tab.double_click(css(".answer-yes"))
-  expect shows_check(tab) and answer_count(tab) == 6 and not tab.is_visible(reminder)
+  expect shows_check(tab) and answer_count(tab) == 6 and not tab.is_visible(read_check_first)
   if each(true, false) {
     tab.press("y")
   } else {
@@ -75,13 +72,12 @@ test "a double click on Yes stops at the check, where a key or a new click still
     tab.click(css(".answer-yes"))
   }
 
-  expect tab.is_visible("Get away from the battery now.")
+  expect tab.is_visible(get_away)
 }
 
 test "a double click that begins at the check answers just the check" {
   tab = open_call("nynnn")
-  (button, said) =
-    each((".answer-yes", "Get away from the battery now."), (".answer-no", "You can go in now."))
+  (button, said) = each((".answer-yes", get_away), (".answer-no", step_in))
   tab.double_click(css(button))
   expect tab.has_text(css("main"), said)
 }
@@ -92,10 +88,10 @@ test "the second click on No gets the reminder, which moves no button" {
   tab = open_call("nynn")
   tab.resize(width, height)
   tab.double_click(css(".answer-no"))
-  expect shows_check(tab) and tab.is_visible(reminder)
+  expect shows_check(tab) and tab.is_visible(read_check_first)
   buttons = tab.bounding_box(css(".answers"))
   tab.reload()
-  expect not tab.is_visible(reminder) and tab.bounding_box(css(".answers")).y == buttons.y
+  expect not tab.is_visible(read_check_first) and tab.bounding_box(css(".answers")).y == buttons.y
 }
 
 type Move = no_key | no_click | unsure_key | unsure_click | back | end | reload | correct(Bool)
@@ -144,11 +140,11 @@ test "an answer is refused just in the second after one brought up the check" (m
       (last_clicked, since_clicked) = (move, 0s)
     }
 
-    (count, saved) = (answer_count(tab), tab.stored(:tab, "call"))
+    (count, saved) = (answer_count(tab), saved_call(tab))
 
     make(tab, move)
     if is_refused or is_repeat {
-      expect tab.stored(:tab, "call") == saved
+      expect saved_call(tab) == saved
       if is_refused { is_reminded = true }
     } else if is_answer {
       expect answer_count(tab) == count + 1
@@ -159,6 +155,6 @@ test "an answer is refused just in the second after one brought up the check" (m
 
     if move == :reload { last_clicked = none }
     if move == :reload or not shows_check(tab) { (since_brought_up, is_reminded) = (none, false) }
-    expect tab.is_visible(reminder) == is_reminded
+    expect tab.is_visible(read_check_first) == is_reminded
   }
 }

@@ -1,11 +1,12 @@
 import test_tabs { css, wait }
-import ./helpers { column, copied_text, give, open_call, question_on }
+import ./helpers { column, copied_text, finding_on, give, notes_on, open_call, question_on }
+import ./sentences { coupling_kit, hybrid_kit, rests_on_box_and_light, stays_live }
 
 with test_tabs
 
 test "the slip names the type, with the observations that support it" {
   tab = open_call("nyncycnny")
-  expect tab.texts(css(".headline, .stamp")) == ["Type B2: Add-on Reserve", "Identified"]
+  expect finding_on(tab) == ["Type B2: Add-on Reserve", "Identified"]
   expect tab.has_text(css(".explanation"), "The battery has an inverter of its own")
   expect tab.has_text(css(".explanation"), "only the circuits on a small second panel stay on")
   expect tab.texts(css(".is-established .option"))
@@ -26,22 +27,18 @@ test "the slip names the type, with the observations that support it" {
     "Rules out A1, A2",
     "Rules out B1",
   ]
-  expect tab.texts(css(".notes li")) == [
-    "Circuits may stay live with the grid supply off.",
-    "Bring the AC coupling kit, and locks for two inverters.",
+  expect notes_on(tab) == [
+    stays_live,
+    coupling_kit,
     "Rests on a single answer: Red SOLAR label (yes); Cabinet marked GATEWAY (no); Solar and battery into one box (no); BACKUP light on the battery (yes).",
   ]
 }
 
 test "the van is told which single answers a finding rests on, and of a close type's backup" {
   tab = open_call("nynnnnn")
-  notes: List<Text> = [
-    "Circuits may stay live with the grid supply off.",
-    "Bring the hybrid inverter kit and the DC string tester.",
-    "Rests on a single answer: Gray box marked BATTERY (no); BACKUP light on the battery (no).",
-  ]
-  expect tab.texts(css(".headline, .stamp")) == ["Type A1: Hybrid Saver", "Identified"]
-  expect tab.texts(css(".notes li")) == notes
+  notes: List<Text> = [stays_live, hybrid_kit, rests_on_box_and_light]
+  expect finding_on(tab) == ["Type A1: Hybrid Saver", "Identified"]
+  expect notes_on(tab) == notes
   expect copied_text(tab).contains("FOR THE VAN\n- {notes.join("\n- ")}\n\n")
 }
 
@@ -95,15 +92,14 @@ test "each type's slip gives its own arrangement and backup, on paper and as tex
   expect tab.has_text(css(".headline"), "Type {code}:")
   expect tab.texts(css(".explanation")) == ["{wiring} {outage}"]
   expect tab.texts(css(".is-established .option")) == [arrangement, backup]
-  tab.click("Copy as text")
-  copied = tab.copied() else panic("nothing was copied")
+  copied = copied_text(tab)
   expect copied.contains("FINDING: Identified\nType {code}:")
   expect copied.contains("\n{wiring} {outage}\nArrangement: {arrangement}\nBackup: {backup}\n")
 }
 
 test "when several types fit, the slip ticks only what they share" {
   tab = open_call("nnncncc")
-  expect tab.texts(css(".headline, .stamp")) == ["2 types still fit", "Not settled"]
+  expect finding_on(tab) == ["2 types still fit", "Not settled"]
   expect tab.is_visible("The caller couldn't see enough, and it could be any of C1, C2.")
   expect tab.texts(css(".is-established .option")) == ["Stands alone, no solar"]
   expect tab.texts(css(".is-possible .option")) == ["No backup", "Backs up the essentials"]
@@ -117,7 +113,7 @@ test "the longest call has all its observations on the slip" {
 test "answers that clash get a slip with nothing ticked" {
   tab = open_call("nyyn")
   tab.click("Red SOLAR label: No")
-  expect tab.texts(css(".headline, .stamp")) == ["No type fits these answers", "Recheck"]
+  expect finding_on(tab) == ["No type fits these answers", "Recheck"]
   expect tab.has_text(css(".explanation"), "Red SOLAR label (no); Gray box marked BATTERY (no).")
   expect tab.count(css(".option")) == 0
 }
@@ -125,7 +121,7 @@ test "answers that clash get a slip with nothing ticked" {
 test "an emergency's slip keeps the observations, and names no type" {
   tab = open_call("nny")
   tab.click(css(".alarm"))
-  expect tab.texts(css(".headline, .stamp")) == ["Smoke, hissing or swelling reported", "Emergency"]
+  expect finding_on(tab) == ["Smoke, hissing or swelling reported", "Emergency"]
   expect column(tab, 3) == ["No", "No", "Yes", "Yes"]
   expect tab.texts(css(".observations tr:last-child td"))
     == ["Smoke, hissing or swelling, reported unasked", "During the call", "Yes", "Danger reported"]
@@ -164,9 +160,9 @@ test "the slip can be copied as text" {
   tab = open_call("nnn")
   tab.click("End the call here")
   tab.type("Caller", " Ann Okafor ")
-  tab.click("Copy as text")
+  copied = copied_text(tab)
   expect tab.is_visible("The slip is copied.")
-  expect tab.copied() == """
+  expect copied == """
     HOME BATTERY INSPECTION SLIP
     No. 0389-1600, Mar 1, 2027, 9:00 AM
     Caller: Ann Okafor

@@ -3,6 +3,7 @@
 // can tell that "Is there a label in the box?" breaks that rule, so check any new sentence in the
 // same way before you copy it here. Check too that a yes still means that the sign is there.
 import ./questions { Directions, Question, hint, second_look_words, wording }
+import ./sentences
 
 const reviewed_questions = """
   first_check
@@ -49,18 +50,19 @@ const reviewed_questions = """
     Look under the screen, where a maker would print the model's name.
   """
 
-const reviewed_directions = """
-  welcome: You'll only need your eyes, and it's fine to say that you can't tell.
-  to_meter: Please walk out to your electric meter, and tell me when you're there.
-  back_to_meter: That changes things. Could you go back to the meter for a moment?
-  to_garage: That's all at the meter. Please walk to the garage, and stop at the entrance.
-  step_in: You can go in now. Stand a few steps back from the equipment.
-  back_in: Please walk back into the garage, and stand a few steps from the equipment.
-  stay_out: To be safe, stay out of the garage. Just tell me what you can see from there.
-  back_but_stay_out: Please walk back, but stay out of the garage. Just look from the entrance.
-  come_out: To be safe, please come out of the garage now, and stay out.
-  keep_out: To be safe, stay out of the garage.
-  """
+// sentences.tests has the words of these, since other tests expect them too.
+table reviewed_words(directions: Directions) -> Str {
+  :welcome           => sentences.welcome
+  :to_meter          => sentences.to_meter
+  :back_to_meter     => sentences.back_to_meter
+  :to_garage         => sentences.to_garage
+  :step_in           => sentences.step_in
+  :back_in           => sentences.back_in
+  :stay_out          => sentences.stay_out_and_look
+  :back_but_stay_out => sentences.back_but_stay_out
+  :come_out          => sentences.come_out
+  :keep_out          => sentences.stay_out_after_skip
+}
 
 test "every question and hint is worded as it was when it was reviewed" {
   script = Question.all.map(it => "{it.name}\n  {wording(it)}\n  {hint(it)}")
@@ -68,6 +70,6 @@ test "every question and hint is worded as it was when it was reviewed" {
 }
 
 test "every direction is worded as it was when it was reviewed" {
-  expect Directions.all.map(it => "{it.name}: {it.words}").join("\n") == reviewed_directions
-  expect second_look_words == "I'd like to check one answer again."
+  for directions in Directions.all { expect directions.words == reviewed_words(directions) }
+  expect second_look_words == sentences.one_answer_again
 }

@@ -1,15 +1,15 @@
 // What the page does when Double-check is on, and the answers leave no type.
 import test_tabs { BrowserTab, css, wait }
 import ./helpers {
-  answers_on, click_and_wait, column, copied_text, give, open_call, possible_on, question_on,
-  said_on,
+  answer_count, answers_on, click_and_wait, column, copied_text, finding_on, give, open_call,
+  possible_on, question_on, said_on,
+}
+import ./sentences {
+  back_in, back_to_meter, check_from_afar, come_out, garage_check, one_answer_again,
+  read_check_first, stay_out_and_look,
 }
 
 with test_tabs
-
-const again = "I'd like to check one answer again."
-const back_to_meter = "That changes things. Could you go back to the meter for a moment?"
-const back_in = "Please walk back into the garage, and stand a few steps from the equipment."
 
 fn looks_again_at(tab: BrowserTab, sign: Str) -> Bool {
   tab.texts(css(".script .eyebrow")) == ["Second look · Read aloud"]
@@ -18,17 +18,19 @@ fn looks_again_at(tab: BrowserTab, sign: Str) -> Bool {
 
 test "second looks go upward, and catch a missed label" {
   tab = open_call("*nnyyyny")
-  expect looks_again_at(tab, "roof") and possible_on(tab) == "" and said_on(tab) == [again]
+  expect looks_again_at(tab, "roof")
+    and possible_on(tab) == ""
+    and said_on(tab) == [one_answer_again]
   expect tab.name_of(css(".question figure > svg")) == "Drawing: Solar panels on the roof"
   expect tab.texts(css(".answers small")) == ["leaves 0", "leaves 1", "leaves 1"]
   give(tab, "y")
   expect looks_again_at(tab, "red label")
   expect tab.texts(css(".answers small")) == ["leaves 2", "leaves 0", "leaves 2"]
   for pressed in ["y", "n"] { tab.press(pressed) }
-  expect possible_on(tab) == "A3 B3" and tab.is_visible("Read this check aloud first")
+  expect possible_on(tab) == "A3 B3" and tab.is_visible(read_check_first)
   wait(2s)
   give(tab, "nnyn")
-  expect tab.texts(css(".headline, .stamp")) == ["Type B3: Add-on Island", "Confirmed"]
+  expect finding_on(tab) == ["Type B3: Add-on Island", "Confirmed"]
   expect column(tab, 3) == [
     "No",
     "Yes (first said No)",
@@ -60,31 +62,31 @@ test "when they run out the slip says Recheck, and undoing one restores the firs
   tab.reload()
   click_and_wait(tab, "Back")
   expect answers_on(tab)[1] == "No" and possible_on(tab) == "" and looks_again_at(tab, "red label")
-  expect said_on(tab) == ["{back_to_meter} {again}"]
+  expect said_on(tab) == ["{back_to_meter} {one_answer_again}"]
   click_and_wait(tab, "Back")
-  expect looks_again_at(tab, "roof") and answers_on(tab).size == 7
+  expect looks_again_at(tab, "roof") and answer_count(tab) == 7
   tab.click("Back")
   expect question_on(tab).contains("roof") and not looks_again_at(tab, "roof")
 }
 
 test "a second look can send the caller back to the meter, and the next sign into the garage" {
   tab = open_call("*nnyyynnny")
-  expect looks_again_at(tab, "the same box") and said_on(tab) == [again]
+  expect looks_again_at(tab, "the same box") and said_on(tab) == [one_answer_again]
   give(tab, "y")
-  expect looks_again_at(tab, "red label") and said_on(tab) == ["{back_to_meter} {again}"]
+  expect looks_again_at(tab, "red label") and said_on(tab) == ["{back_to_meter} {one_answer_again}"]
   give(tab, "y")
   expect possible_on(tab) == "A3" and said_on(tab) == [back_in]
   expect question_on(tab).contains("two boxes")
 }
 
 test "a second look keeps a doubtful caller out, outlasts an early end, and needs the switch" {
-  stay_out = "To be safe, stay out of the garage. Just tell me what you can see from there."
   tab = open_call("*nnyyynncy")
-  expect looks_again_at(tab, "the same box") and said_on(tab) == ["{stay_out} {again}"]
+  expect looks_again_at(tab, "the same box")
+    and said_on(tab) == ["{stay_out_and_look} {one_answer_again}"]
   card = tab.texts(css(".question"))
   tab.click("End the call here")
   expect tab.texts(css(".stamp")) == ["Recheck"]
-  expect tab.has_text(css(".notes"), "The caller didn't rule out smoke")
+  expect tab.has_text(css(".notes"), check_from_afar)
   tab.click("Resume the call")
   expect tab.texts(css(".question")) == card
   tab.click("Double-check")
@@ -93,8 +95,8 @@ test "a second look keeps a doubtful caller out, outlasts an early end, and need
 
 test "a caller who grows unsure during a second look is told to come out first" {
   tab = open_call("*nnyyynnny")
-  tab.click("Smoke, hissing or swelling in the garage: Can't tell")
-  expect said_on(tab) == ["To be safe, please come out of the garage now, and stay out. {again}"]
+  tab.click("{garage_check}: Can't tell")
+  expect said_on(tab) == ["{come_out} {one_answer_again}"]
 }
 
 test "a correction changes only the new answer, and brings no third look" {

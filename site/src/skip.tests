@@ -1,18 +1,16 @@
 // What the page does when the caller can't get to the meter or the garage.
 import test_tabs { BrowserTab, css, wait }
-import ./helpers { column, copied_text, give, open_call, possible_on, question_on, said_on }
+import ./helpers {
+  answer_count, column, copied_text, finding_on, give, open_call, possible_on, question_on,
+  reload_with, said_on, saved_call,
+}
+import ./sentences { check_from_afar, garage_check, read_check_first, stay_out_after_skip }
 
 with test_tabs
 
 const skipped = "Can't tell (skipped)"
-const check = "Smoke, hissing or swelling in the garage"
-const warning = "The caller didn't rule out smoke"
-
-fn answer_count(tab: BrowserTab) -> Int { tab.count(css(".log li")) }
 
 fn skipped_count(tab: BrowserTab) -> Int { column(tab, 3).count(cell => cell == skipped) }
-
-fn finding_on(tab: BrowserTab) -> List<Text> { tab.texts(css(".headline, .stamp")) }
 
 fn expect_no_skip(tab: BrowserTab) {
   before = tab.screen()
@@ -93,9 +91,9 @@ test "a second look can't be skipped" {
 test "S does nothing behind a dialog, after an early end or in an emergency" {
   tab = open_call("n", by: :keys)
   tab.click(each("New call", css(".tile", text: "A1"), "End the call here", css(".alarm")))
-  saved = tab.stored(:tab, "call")
+  saved = saved_call(tab)
   tab.press("s")
-  expect tab.stored(:tab, "call") == saved
+  expect saved_call(tab) == saved
 }
 
 test "a skip starts the wait at the garage's check, and is refused during it" {
@@ -104,7 +102,7 @@ test "a skip starts the wait at the garage's check, and is refused during it" {
   count = answer_count(tab)
   wait(600ms)
   tab.press(each("s", "n"))
-  expect answer_count(tab) == count and tab.is_visible("Read this check aloud first")
+  expect answer_count(tab) == count and tab.is_visible(read_check_first)
   wait(500ms)
   tab.press("s")
   expect tab.texts(css(".stamp")) == ["Not settled"]
@@ -121,31 +119,30 @@ test "a double click skips one place, whether or not the garage's check comes ne
 test "skipping the garage's check keeps the caller out, and warns the van even after Back" {
   tab = open_call("nss", by: :keys)
   tab.reload()
-  expect said_on(tab) == ["To be safe, stay out of the garage."]
-  expect tab.has_text(css(".notes"), warning) and not copied_text(tab).contains("stay out")
+  expect said_on(tab) == [stay_out_after_skip]
+  expect tab.has_text(css(".notes"), check_from_afar) and not copied_text(tab).contains("stay out")
   tab.click("Undo last answer")
   expect answer_count(tab) == 7 and question_on(tab).starts_with("From the entrance")
   tab.click("End the call here")
-  expect tab.has_text(css(".notes"), warning)
+  expect tab.has_text(css(".notes"), check_from_afar)
   expect tab.texts(css(".observations tr:last-child td"))
-    == [check, "At the garage", skipped, "Not confirmed safe"]
+    == [garage_check, "At the garage", skipped, "Not confirmed safe"]
 }
 
 test "Back leaves no doubt if the skipped check was changed to No" {
   tab = open_call("nss", by: :keys)
-  tab.click("{check}: No")
+  tab.click("{garage_check}: No")
   tab.click("Undo last answer")
   tab.click("End the call here")
-  expect column(tab, 1).size == 7 and not tab.has_text(css(".notes"), warning)
+  expect column(tab, 1).size == 7 and not tab.has_text(css(".notes"), check_from_afar)
 }
 
 test "a call that was saved before there were skips still opens" {
   tab = open_call("nc", by: :keys)
-  saved = tab.stored(:tab, "call") else panic("nothing was saved")
+  saved = saved_call(tab)
   older = saved.replace(`,"skips":[],"skipped":[]`, "")
   expect not older.contains("skip")
-  tab.store(:tab, "call", older)
-  tab.reload()
+  reload_with(tab, older)
   give(tab, "ss", by: :keys)
   expect column(tab, 3)[..3] == ["No", "Can't tell", skipped]
 }
