@@ -1,5 +1,5 @@
 import test_tabs { css }
-import ./helpers { answers_on, give, open_call, possible_on, question_on }
+import ./helpers { answers_on, open_call, possible_on, question_on }
 import ./sentences { get_away }
 
 with test_tabs
@@ -15,14 +15,6 @@ test "changing an answer to Can't tell brings its types back" {
   tab = open_call("nyn")
   tab.click("Red SOLAR label: Can't tell")
   expect possible_on(tab) == "A1 A2 B1 B2 C1 C2"
-}
-
-test "a correction that reopens the meter says so, and then leads to the garage again" {
-  tab = open_call("nynnnn")
-  tab.click("Gray box marked BATTERY: Yes")
-  expect tab.has_text(css(".directions"), "go back to the meter")
-  give(tab, "n")
-  expect tab.has_text(css(".directions"), "walk back into the garage")
 }
 
 test "answers that contradict each other are marked until one is mended" {

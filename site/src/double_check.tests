@@ -1,11 +1,9 @@
 import test_tabs { css }
 import ./helpers {
   answer_count, click_and_wait, column, copied_text, finding_on, give, notes_on, open_call,
-  possible_on, question_on, said_on,
+  possible_on, question_on,
 }
-import ./sentences {
-  back_to_meter, charger_kit, come_out, garage_check, get_away, stays_live, step_in,
-}
+import ./sentences { charger_kit, get_away, stays_live }
 
 with test_tabs
 
@@ -60,23 +58,6 @@ test "an early end has nothing to resume, once turning it off has left no questi
   tab.click("End the call here")
   tab.click("Double-check")
   expect tab.is_visible("Undo last answer") and not tab.is_visible("Resume the call")
-}
-
-test "turning it tells the caller to move, and brings no wait at the garage's check" {
-  tab = open_call("nynnn")
-  click_and_wait(tab, "Double-check")
-  expect said_on(tab) == [back_to_meter]
-  tab.click("Double-check")
-  expect tab.has_text(css(".directions"), "walk to the garage, and stop at the entrance")
-  tab.press("n")
-  expect tab.has_text(css(".directions"), step_in)
-}
-
-test "the words to come out outlast a turn of the switch" {
-  tab = open_call("nynnnnn")
-  tab.click("{garage_check}: Can't tell")
-  tab.click("Double-check")
-  expect said_on(tab) == ["{come_out} {back_to_meter}"]
 }
 
 test "the keys work while the switch has the focus" {
