@@ -1,8 +1,8 @@
 import test_tabs { css }
 import ./helpers {
-  answer_count, give, open_call, possible_on, question_on, reload_with, saved_call,
+  answer_count, give, open_call, possible_on, question_on, reload_with, said_on, saved_call,
 }
-import ./sentences { get_away }
+import ./sentences { get_away, stay_out_and_look }
 
 with test_tabs
 
@@ -49,4 +49,23 @@ test "a saved call that can't be read is replaced by a new one" {
   saved = saved_call(tab)
   reload_with(tab, each("[", saved.replace("first_check", "solar_label")))
   expect question_on(tab).starts_with("Have you noticed") and answer_count(tab) == 0
+}
+
+// A page saved this after N Y N N N C. Its names have to be kept, whatever the code now calls them.
+const saved_in_doubt = [
+  `{"call":{"observations":[{"question":"first_check","answer":"no"},`,
+  `{"question":"solar_label","answer":"yes"},{"question":"gateway","answer":"no"},`,
+  `{"question":"outage_warning","answer":"no"},{"question":"battery_box","answer":"no"},`,
+  `{"question":"garage_check","answer":"cant_tell"}],"is_alarm_raised":false,"is_cut_short":false,`,
+  `"is_rerouted":false,"is_doubt_taken_back":false,"last_directions":"stay_out",`,
+  `"is_called_out":false,"is_double_checking":false,"second_looks":[],"skips":[],"skipped":[]},`,
+  `"papers":{"began_at":"2027-03-01T09:00:00.000252Z","entries":[["caller","Ada"]]}}`,
+].join("")
+
+test "a call that an earlier page saved still opens, and is saved in the same words" {
+  tab = open_call("")
+  reload_with(tab, saved_in_doubt)
+  expect said_on(tab) == [stay_out_and_look] and question_on(tab).contains("BACKUP")
+  for control in ["End the call here", "Resume the call"] { tab.click(control) }
+  expect saved_call(tab) == saved_in_doubt
 }

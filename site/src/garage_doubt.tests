@@ -1,9 +1,12 @@
 // What the slip keeps when a caller can't tell whether the garage is safe. What they're told is in
 // call/directions.tests.
 import test_tabs { css }
-import ./helpers { answer_count, click_and_wait, copied_text, give, notes_on, open_call }
+import ./helpers {
+  answer_count, click_and_wait, copied_text, finding_on, give, notes_on, open_call, question_on,
+  said_on,
+}
 import ./sentences {
-  check_from_afar, garage_check, hybrid_kit, keep_away, rests_on_box_and_light, stays_live,
+  check_from_afar, garage_check, hybrid_kit, keep_away, rests_on_box_and_light, stays_live, step_in,
 }
 
 with test_tabs
@@ -51,4 +54,11 @@ test "an emergency's slip keeps the doubt's row, but only tells the van to keep 
   expect tab.texts(css(".observations td:last-child"))[5..]
     == ["Not confirmed safe", "Danger reported"]
   expect notes_on(tab) == [keep_away]
+}
+
+test "a doubt at the first check warns the van, but keeps nobody out of a garage that's found safe" {
+  tab = open_call("csn", by: :keys)
+  expect said_on(tab) == [step_in] and question_on(tab).contains("battery's cable")
+  tab.click("End the call here")
+  expect finding_on(tab)[0] == "9 types still fit" and notes_on(tab)[0] == check_from_afar
 }

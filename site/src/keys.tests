@@ -85,6 +85,21 @@ test "typing a name with no blank in focus leaves the finding as it was" {
   expect question_on(tab).contains("GATEWAY")
 }
 
+test "a click on a blank's label puts what's typed in the blank" {
+  tab = open_call("nny", by: :keys)
+  tab.click(css(".slip label span", text: "Caller"))
+  for pressed in ["t", "o", "n", "backspace", "n", "y"] { tab.press(pressed) }
+  expect tab.value("Caller") == "tony" and tab.is_visible("Type C3: Solo Island")
+}
+
+test "stray typing that was saved with a question on the card doesn't count at the next slip" {
+  tab = open_call("nn")
+  tab.store(:tab, "stray_typing", "true")
+  tab.reload()
+  for pressed in ["y", "backspace"] { tab.press(pressed) }
+  expect question_on(tab).contains("GATEWAY")
+}
+
 table Typed | key: Str {
   yes       | "y"
   no        | "n"

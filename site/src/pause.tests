@@ -1,6 +1,6 @@
 import test_tabs { BrowserTab, css, wait }
-import ./helpers { answer_count, open_call, question_on, saved_call }
-import ./sentences { get_away, read_check_first, step_in }
+import ./helpers { answer_count, column, open_call, question_on, saved_call }
+import ./sentences { garage_check, get_away, read_check_first, step_in }
 
 with test_tabs
 
@@ -41,6 +41,16 @@ test "Yes and the alarm work at once, and the next call has no wait" {
   tab.click("Clear and start")
   for pressed in ["n", "n", "y"] { tab.press(pressed) }
   expect tab.is_visible("Type C3: Solo Island")
+}
+
+test "two quick presses of Y answer the garage's check, and start an emergency" {
+  tab = open_call("nynny", by: :keys)
+  tab.press("y")
+  wait(150ms)
+  tab.press("y")
+  expect tab.texts(css(".stamp")) == ["Emergency"] and column(tab, 1).size == 7
+  expect tab.texts(css(".observations tr:last-child td"))
+    == [garage_check, "At the garage", "Yes", "Danger reported"]
 }
 
 test "there's no wait when Back, a correction or a reload brings up the check" {

@@ -1,6 +1,8 @@
 import test_tabs { css, wait }
 import ./helpers { column, copied_text, finding_on, give, notes_on, open_call, question_on }
-import ./sentences { coupling_kit, hybrid_kit, rests_on_box_and_light, stays_live }
+import ./sentences {
+  charger_kit, check_from_afar, coupling_kit, hybrid_kit, rests_on_box_and_light, stays_live,
+}
 
 with test_tabs
 
@@ -194,4 +196,25 @@ test "a call that ended early has nothing to resume once a correction settles it
   expect tab.is_visible("Type C3: Solo Island") and not tab.is_visible("Resume the call")
   tab.click("Undo last answer")
   expect question_on(tab).contains("GATEWAY")
+}
+
+test "a call that's ended on the first card prepares the van for anything" {
+  tab = open_call("")
+  tab.click("End the call here")
+  expect finding_on(tab) == ["9 types still fit", "Not settled"]
+  expect tab.has_text(css(".observations"), "No questions were answered.")
+  notes = notes_on(tab)
+  expect notes[..5] == [check_from_afar, stays_live, hybrid_kit, coupling_kit, charger_kit]
+  expect notes.size == 6
+    and notes[5].starts_with("To settle it on site, look for: Red SOLAR label;")
+}
+
+test "backing out of a call keeps its blanks" {
+  tab = open_call("nny", by: :keys)
+  tab.type("Caller", "Ada")
+  tab.click("Undo last answer")
+  for _ in 0..2 { tab.press("backspace") }
+  expect question_on(tab).starts_with("Have you noticed") and not tab.is_disabled("New call")
+  give(tab, "nny", by: :keys)
+  expect tab.is_visible("Type C3: Solo Island") and tab.value("Caller") == "Ada"
 }

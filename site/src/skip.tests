@@ -1,10 +1,12 @@
 // What the page does when the caller can't get to the meter or the garage.
 import test_tabs { BrowserTab, css, wait }
 import ./helpers {
-  answer_count, column, copied_text, finding_on, give, open_call, possible_on, question_on,
-  reload_with, said_on, saved_call,
+  answer_count, answers_on, click_and_wait, column, copied_text, finding_on, give, open_call,
+  possible_on, question_on, reload_with, said_on, saved_call,
 }
-import ./sentences { check_from_afar, garage_check, read_check_first, stay_out_after_skip }
+import ./sentences {
+  back_to_meter, check_from_afar, garage_check, read_check_first, stay_out_after_skip,
+}
 
 with test_tabs
 
@@ -145,4 +147,16 @@ test "a call that was saved before there were skips still opens" {
   reload_with(tab, older)
   give(tab, "ss", by: :keys)
   expect column(tab, 3)[..3] == ["No", "Can't tell", skipped]
+}
+
+test "a correction can reopen a skipped place, and Back then undoes each skip by itself" {
+  tab = open_call("nys", by: :keys)
+  click_and_wait(tab, "Red SOLAR label: Can't tell")
+  expect said_on(tab) == [back_to_meter] and question_on(tab).contains("roof")
+  give(tab, "s", by: :keys)
+  expect question_on(tab).starts_with("From the entrance") and answer_count(tab) == 7
+  tab.press("backspace")
+  expect question_on(tab).contains("roof") and answer_count(tab) == 6
+  tab.press("backspace")
+  expect question_on(tab).contains("GATEWAY") and answers_on(tab) == ["No", "Can't tell"]
 }
