@@ -1,8 +1,8 @@
 // One call: what has been answered so far, and what comes next.
 import json { Json }
 import ./evidence {
-  Observation, Verdict, could_double_check, could_narrow, fits, is_close, is_useful,
-  is_useful_to_double_check, verdict, with_replaced,
+  Observation, Verdict, could_double_check, could_narrow, fits, is_close, is_useful_among, verdict,
+  with_replaced,
 }
 import ./promises { nobody_walks_back }
 import ./questions { Answer, Directions, Place, Question, Spot, leads_to }
@@ -169,8 +169,8 @@ fn Call.is_worth_asking(self, question: Question) -> Bool {
   claim result == (@wants_sign(question) or @next_second_look() == question)
 
   if @has_answered(question) { return @next_second_look() == question }
-  if not @is_double_checking { return is_useful(question, @observations) }
-  @has_a_fit() and is_useful_to_double_check(question, @observations)
+  if not @is_double_checking { return is_useful_among(:fitting, question, @observations) }
+  @has_a_fit() and is_useful_among(:fitting_or_close, question, @observations)
 }
 
 fn Call.needs_garage(self) -> Bool {

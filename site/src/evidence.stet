@@ -106,12 +106,6 @@ pub spec fn could_narrow(question: Question, observations: [Observation]) -> Boo
   }
 }
 
-pub fn is_useful(question: Question, observations: [Observation]) -> Bool {
-  claim result == could_narrow(question, observations)
-
-  tells_apart(question, remaining(observations))
-}
-
 pub fn fits_or_is_close(system: System, observations: [Observation]) -> Bool {
   fits(system, observations) or is_close(system, observations)
 }
@@ -130,13 +124,26 @@ pub spec fn could_double_check(question: Question, observations: [Observation]) 
   }
 }
 
-pub fn is_useful_to_double_check(question: Question, observations: [Observation]) -> Bool {
-  claim result == could_double_check(question, observations)
+// The types that a question has to tell apart. Close types count only while Double-check is on.
+pub type Rivals = fitting | fitting_or_close
 
-  near = System.all.filter(system => fits_or_is_close(system, observations))
-  prove every system: System { near.has(system) == fits_or_is_close(system, observations) }
-  prove every system in near { fits_or_is_close(system, observations) }
-  tells_apart(question, near)
+pub fn is_useful_among(rivals: Rivals, question: Question, observations: [Observation]) -> Bool {
+  claim result == match rivals {
+    :fitting => could_narrow(question, observations)
+    :fitting_or_close => could_double_check(question, observations)
+  }
+
+  systems = System.all.filter(system => rivals.has(system, observations))
+  prove every system: System { systems.has(system) == rivals.has(system, observations) }
+  prove every system in systems { rivals.has(system, observations) }
+  tells_apart(question, systems)
+}
+
+fn Rivals.has(self, system: System, observations: [Observation]) -> Bool {
+  match self {
+    :fitting => fits(system, observations)
+    :fitting_or_close => fits_or_is_close(system, observations)
+  }
 }
 
 fn tells_apart(question: Question, systems: [System]) -> Bool {

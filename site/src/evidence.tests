@@ -40,9 +40,15 @@ test "a type is named only when it alone fits" {
 }
 
 test "a question is useless once the remaining types agree on it" {
-  expect is_useful(:roof_panels, saw([(:solar_label, :cant_tell)]))
-  expect not is_useful(:roof_panels, saw([(:solar_label, :yes)]))
-  expect not is_useful(:roof_panels, saw([(:solar_label, :no)]))
+  expect is_useful_among(:fitting, :roof_panels, saw([(:solar_label, :cant_tell)]))
+  expect not is_useful_among(:fitting, :roof_panels, saw([(:solar_label, :yes)]))
+  expect not is_useful_among(:fitting, :roof_panels, saw([(:solar_label, :no)]))
+}
+
+test "it's still useful for telling them from a close type" {
+  expect is_useful_among(:fitting_or_close, :roof_panels, saw([(:solar_label, :no)]))
+  twice = saw([(:solar_label, :no), (:solar_pipe, :no)])
+  expect not is_useful_among(:fitting_or_close, :roof_panels, twice)
 }
 
 test "a contradiction has no answer to spare" (observations: List<Observation>) {

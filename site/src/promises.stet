@@ -2,7 +2,7 @@
 import ./call { Call, garage_doubt, same_answers_same_step }
 import ./evidence {
   Observation, are_true_of, could_double_check, could_narrow, fits, fits_or_is_close, is_close,
-  is_ruled_out_twice, is_true_of, is_useful, is_useful_to_double_check, verdict,
+  is_ruled_out_twice, is_true_of, is_useful_among, verdict,
 }
 import ./questions { Answer, Question }
 import ./signs { separates }
@@ -113,7 +113,7 @@ proof fn rival_is_ruled_out(observations: [Observation], actual: System, rival: 
   sign = Question.all.first_where(it => it.place == :garage and separates(it, actual, rival))
   prove sign is not none
   if sign is some(question) and fits(rival, observations) {
-    prove is_useful(question, observations)
+    prove is_useful_among(:fitting, question, observations)
 
     // So it has been asked, and either a yes or a no would have ruled out one of the two.
     prove observations.any(seen => seen.question == question)
@@ -225,7 +225,7 @@ proof fn rival_is_not_close(observations: [Observation], actual: System, rival: 
   if rival == actual or not fits_or_is_close(rival, observations) { return }
   two_signs_separate(actual, rival)
   prove every sign: Question {
-    is_useful_to_double_check(sign, observations) or not separates(sign, actual, rival)
+    is_useful_among(:fitting_or_close, sign, observations) or not separates(sign, actual, rival)
   }
 
   prove every sign: Question {
