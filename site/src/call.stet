@@ -221,7 +221,7 @@ pub fn Call.step(self) -> Step {
   :conclude(verdict(@observations))
 }
 
-pub fn Call.is_asking_again(self) -> Bool { @step() is :ask(question) and @has_answered(question) }
+pub fn Call.is_second_look(self) -> Bool { @step() is :ask(question) and @has_answered(question) }
 
 pub spec fn Call.has_said(self, question: Question, answer: Answer) -> Bool {
   any seen in @observations { seen.question == question and seen.answer == answer }
@@ -388,7 +388,7 @@ pub fn Call.answer(edit self, answer: Answer) {
       if fits(system, old @observations) {
         fits(system, @observations)
       } else {
-        old @is_asking_again() or not fits(system, @observations)
+        old @is_second_look() or not fits(system, @observations)
       }
     }
   }
@@ -456,7 +456,7 @@ proof fn garage_is_still_needed(before: Call, after: Call, answer: Answer) {
 
 pub fn Call.place_to_skip(self) -> Place? {
   claim every place: Place {
-    (result == place) == (place != :start and @is_asking_at(place) and not @is_asking_again())
+    (result == place) == (place != :start and @is_asking_at(place) and not @is_second_look())
   }
 
   :ask(question) = @step() else return none

@@ -38,7 +38,7 @@ test "double-checking confirms each type, even after a mistake that a second loo
   mistaken = each(Question.all)
   var call = Call(is_double_checking: true)
   while call.step() is :ask(question) {
-    is_mistake = question == mistaken and not call.is_asking_again()
+    is_mistake = question == mistaken and not call.is_second_look()
     call.answer(match presence(question, actual) {
       :present => if is_mistake { :no } else { :yes }
       :absent => if is_mistake { :yes } else { :no }

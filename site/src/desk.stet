@@ -24,7 +24,7 @@ pub live current = @ticket.value.call
 pub live papers = @ticket.value.papers
 pub live has_save_failed = @ticket.has_failed
 pub live step = @current.step()
-pub live is_second_look = @current.is_asking_again()
+pub live is_second_look = @current.is_second_look()
 pub live possible = remaining(@current.observations)
 pub live close = close_types(@current.observations)
 pub live is_clear = @current.is_blank() and @papers.is_blank()

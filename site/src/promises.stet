@@ -40,7 +40,7 @@ pub proof fn nobody_walks_back(before: Call, after: Call, answer: Answer) {
   }
 
   prove every sign: Question { before.wants_sign(sign) or not after.wants_sign(sign) }
-  prove not after.is_asking_again()
+  prove not after.is_second_look()
 }
 
 // With Double-check off, no answer rules out every type. Only a correction can.
@@ -175,7 +175,7 @@ pub proof fn true_answers_lead_straight_on(
   actual: System,
 ) {
   require is_one_answer_later(before, after, answer) and are_true_of(actual, after.observations)
-  claim not after.is_asking_again()
+  claim not after.is_second_look()
   claim if before.step() is :ask(asked) and asked.place == :garage and after.step() is :ask(next) {
     next.place == :garage
   }

@@ -65,7 +65,7 @@ pub view QuestionCard(question: Question) {
 
 fn words_before_question(call: Call) -> Text {
   var sentences: List<Str> = call.to_say().map(directions => directions.words)
-  if call.is_asking_again() { sentences.push(second_look_words) }
+  if call.is_second_look() { sentences.push(second_look_words) }
   sentences.join(" ")
 }
 

@@ -57,6 +57,6 @@ test "the cards keep to the script on the way back to the meter and out again" {
 test "a second look keeps to the script too" {
   letters = each("*nnyyyny", "*nnyyynncy", "*nnyyynnnyy")
   call = call_with(letters)
-  expect call.is_asking_again()
+  expect call.is_second_look()
   expect_only_the_script(open_call(letters), call)
 }

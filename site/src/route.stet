@@ -3,14 +3,16 @@ import icons { Icon }
 import ./desk
 import ./questions { Place }
 
-type Progress = ahead | here | done | skipped
+// A place is done once it has any answer, even a skip's. It's unasked if the call ended without
+// one.
+type Progress = ahead | here | done | unasked
 
 live place_now: Place? = if desk.step is :ask(question) { question.place } else { none }
 
 fn progress_at(place: Place) -> Progress {
   if @place_now == place { return :here }
   if desk.current.observations.any(seen => seen.question.place == place) { return :done }
-  if @place_now is none { :skipped } else { :ahead }
+  if @place_now is none { :unasked } else { :ahead }
 }
 
 pub view Route() {
@@ -29,6 +31,6 @@ view Stop(progress: Progress, label: Str, children: view()) {
     <span class="marker">
       if progress == :done { <Icon name={icons.check}/> } else { children() }
     </span>
-    if progress == :skipped { <s>{label}</s> } else { {label} }
+    if progress == :unasked { <s>{label}</s> } else { {label} }
   </li>
 }
