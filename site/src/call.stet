@@ -111,8 +111,7 @@ pub fn Call.has_danger(self) -> Bool {
   claim result
     == (@is_alarm_raised or @has_said(:first_check, :yes) or @has_said(:garage_check, :yes))
 
-  @is_alarm_raised
-    or @observations.any(seen => seen.question.is_safety_check() and seen.answer == :yes)
+  @is_alarm_raised or @observations.any(seen => seen.reports_danger())
 }
 
 // Whether the caller's latest answer to the garage's check was "Can't tell".

@@ -112,7 +112,7 @@ test "the slip has a doubt just when that was the last word on the garage" (pres
     slip = Slip.of(call)
     rows = observation_rows(slip).filter(row => row.subject == Question.garage_check.subject)
     doubt = if call.skipped.has(:garage_check) { "Can't tell (skipped)" } else { "Can't tell" }
-    expect rows.size <= 1 and rows.any(row => row.answer == doubt) == is_unsure
+    expect rows.size <= 1 and rows.any(row => row.answer_on_form() == doubt) == is_unsure
     if is_unsure {
       expect call.has_danger() or notes_for_van(slip).has(doubt_note)
       expect not call.is_blank()

@@ -11,6 +11,8 @@ pub fn Observation.rules_out(self, system: System) -> Bool {
   (@answer, presence(@question, system)) is (:yes, :absent) | (:no, :present)
 }
 
+pub fn Observation.reports_danger(self) -> Bool { @question.is_safety_check() and @answer == :yes }
+
 pub fn Observation.summary(self) -> Text { "{@question.subject} ({@answer.label.lower_ascii()})" }
 
 // The same answers, with a new one in the place of the one to its question.

@@ -150,7 +150,7 @@ fn expect_same(call: Call, model: Model) {
   expect slip.outcome.stamp == model.stamp()
   var rows = model.rows()
   if model.has_doubt and not rows.has(:garage_check) { rows.push(:garage_check) }
-  expect observation_rows(slip).map(row => "{row.subject}: {row.answer}")
+  expect observation_rows(slip).map(row => "{row.subject}: {row.answer_on_form()}")
     == rows.map(row => "{row.subject}: {model.cell(row)}")
 
   notes = notes_for_van(slip)

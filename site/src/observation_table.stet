@@ -17,5 +17,9 @@ pub view ObservationTable(rows: List<Row>) {
     label="Observations"
     class="observations"
     empty="No questions were answered."
-  />
+  >
+    view cell(row, field) {
+      if field == "answer" { {row.answer_on_form()} } else { {@table.cell_text(row, field)} }
+    }
+  </data_table.Table>
 }

@@ -1,7 +1,7 @@
 // The slip as plain text, to paste into a job ticket or a message.
 import ./paperwork { Blank, Paperwork }
 import ./slip { Finding, Slip }
-import ./slip_wording { explanation, headline, notes_for_van, observation_rows, small_print }
+import ./slip_wording { Row, explanation, headline, notes_for_van, observation_rows, small_print }
 
 pub fn slip_text(slip: Slip, papers: Paperwork, date: Str) -> Text {
   var text = "HOME BATTERY INSPECTION SLIP\nNo. {papers.number()}, {date}\n"
@@ -20,7 +20,7 @@ pub fn slip_text(slip: Slip, papers: Paperwork, date: Str) -> Text {
   rows = observation_rows(slip)
   if rows.is_empty() { text += "No questions were answered.\n" }
   for row in rows {
-    text += "- {row.place}: {row.subject} {in_brackets(row.answer)}. {row.effect}.\n"
+    text += "- {row.place}: {row.subject} ({answer_in_text(row)}). {row.effect}.\n"
   }
 
   text += "\nFOR THE VAN\n"
@@ -29,9 +29,9 @@ pub fn slip_text(slip: Slip, papers: Paperwork, date: Str) -> Text {
   text + "\n{small_print}"
 }
 
-// An answer's own brackets give way to a comma, so that they don't nest.
-fn in_brackets(answer: Str) -> Text {
-  "({answer.lower_ascii().replace(" (", ", ").replace(")", "")})"
+fn answer_in_text(row: Row) -> Text {
+  words = if row.remark is some(remark) { "{row.answer}, {remark}" } else { row.answer }
+  words.lower_ascii()
 }
 
 fn open_options(findings: [Finding]) -> Text {

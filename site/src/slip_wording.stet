@@ -4,7 +4,7 @@ import ./evidence { contradiction }
 import ./questions { Question }
 import ./signs { separates }
 import ./slip { Line, Slip }
-import ./systems { Arrangement, System, how_it_works, in_an_outage }
+import ./systems { Arrangement, System }
 
 pub const small_print = "Based only on what the caller described. Confirm on site before any work."
 
@@ -19,15 +19,11 @@ pub fn headline(slip: Slip) -> Text {
   }
 }
 
-fn description(system: System) -> Text {
-  "{how_it_works(system.arrangement)} {in_an_outage(system.backup)}"
-}
-
 pub fn explanation(slip: Slip) -> Text {
   match slip.outcome {
     :confirmed(system) =>
-      "{description(system)} Every other type is ruled out by at least two answers."
-    :identified(system) => description(system)
+      "{system.description()} Every other type is ruled out by at least two answers."
+    :identified(system) => system.description()
     :unsettled if slip.is_cut_short =>
       "The call ended early, and it could be any of {codes(slip.possible)}."
     :unsettled => "The caller couldn't see enough, and it could be any of {codes(slip.possible)}."
@@ -39,9 +35,13 @@ pub fn explanation(slip: Slip) -> Text {
   }
 }
 
-// One row under "Observations".
-pub data Row { subject: Text, place: Text, answer: Text, effect: Text }
+// One row under "Observations". A remark says how the answer came about, as in "asked twice".
+pub data Row { subject: Text, place: Text, answer: Text, remark: Text? = none, effect: Text }
 pub Row is fields.Fields
+
+pub fn Row.answer_on_form(self) -> Text {
+  if @remark is some(remark) { "{@answer} ({remark})" } else { @answer }
+}
 
 const danger_effect = "Danger reported"
 
@@ -54,7 +54,7 @@ const unasked_report = Row {
 
 pub fn observation_rows(slip: Slip) -> List<Row> {
   var rows = slip.lines.map(row_for)
-  if slip.outcome == :emergency and rows.all(row => row.effect != danger_effect) {
+  if slip.outcome == :emergency and not slip.lines.any(line => line.seen.reports_danger()) {
     rows.push(unasked_report)
   }
 
@@ -65,19 +65,18 @@ fn row_for(line: Line) -> Row {
   Row {
     subject: line.seen.question.subject,
     place: line.seen.question.place.label,
-    answer: answer_given(line),
+    answer: line.seen.answer.label,
+    remark: remark_on(line),
     effect: effect(line),
   }
 }
 
-fn answer_given(line: Line) -> Text {
-  latest = line.seen.answer
-  match line.first_answer {
-    none if line.is_skipped => "{latest.label} (skipped)"
-    none => latest.label
-    some(first) if first == latest => "{latest.label} (asked twice)"
-    some(first) => "{latest.label} (first said {first.label})"
+fn remark_on(line: Line) -> Text? {
+  if line.first_answer is some(first) {
+    return if first == line.seen.answer { "asked twice" } else { "first said {first.label}" }
   }
+
+  if line.is_skipped { "skipped" } else { none }
 }
 
 fn effect(line: Line) -> Text {

@@ -7,7 +7,7 @@ import ./drawings/wiring { Wiring }
 import ./keys
 import ./questions { Question }
 import ./signs { Presence, presence }
-import ./systems { System, how_it_works, in_an_outage }
+import ./systems { System }
 
 pub view SystemDetails(system: System, on.close) {
   live against = desk.current.observations.filter(seen => seen.rules_out(system))
@@ -29,7 +29,7 @@ pub view SystemDetails(system: System, on.close) {
     } else {
       <p class="standing out">"Ruled out by: {@against.map(seen => seen.summary()).join("; ")}."</p>
     }
-    <p>"{how_it_works(system.arrangement)} {in_an_outage(system.backup)}"</p>
+    <p>{system.description()}</p>
     <Wiring system={system}/>
     <Signs system={system} wanted={:present} heading="Always there"/>
     <Signs system={system} wanted={:varies} heading="Sometimes seen"/>

@@ -11,6 +11,9 @@ test "a type's details say what ruled it out, and list its signs" {
   expect tab.texts(css(".signs-present span"))
     == ["Gray box marked BATTERY", "BACKUP light on the battery", "Small ESSENTIAL LOADS panel"]
   expect tab.texts(css(".signs-varies span")) == ["Yellow STAYS LIVE warning"]
+  expect tab.is_visible(
+    "There are no solar panels, and the battery charges from the grid. In an outage, only the circuits on a small second panel stay on."
+  )
   tab.click("Close")
   tab.click(css(".tile", text: "B3"))
   expect tab.texts(css(".standing")) == ["This type fits every answer so far."]

@@ -28,13 +28,15 @@ pub table System | code: Str | arrangement: Arrangement | backup: Backup | title
 
 pub fn System.has_solar(self) -> Bool { @arrangement != :alone }
 
-pub table how_it_works(arrangement: Arrangement) -> Str {
+pub fn System.description(self) -> Text { "{how_it_works(@arrangement)} {in_an_outage(@backup)}" }
+
+table how_it_works(arrangement: Arrangement) -> Str {
   :shared => "The solar panels and the battery feed one inverter, which supplies the house."
   :own    => "The battery has an inverter of its own, beside the one for the solar panels."
   :alone  => "There are no solar panels, and the battery charges from the grid."
 }
 
-pub table in_an_outage(backup: Backup) -> Str {
+table in_an_outage(backup: Backup) -> Str {
   :no_backup   => "In an outage, the house goes dark like any other."
   :essentials  => "In an outage, only the circuits on a small second panel stay on."
   :whole_house => "In an outage, a gateway cuts off the grid and the whole house stays on."
