@@ -29,12 +29,6 @@ pub live possible = remaining(@current.observations)
 pub live close = close_types(@current.observations)
 pub live is_clear = @current.is_blank() and @papers.is_blank()
 
-// A letter or digit was typed outside the blanks of the latest slip. Like the slip, that outlasts
-// a reload.
-live stray_typing = storage.slot("stray_typing", false, area: :tab, shows_notice: false)
-
-pub live is_typing_astray = @stray_typing.value and @step is :conclude(_)
-
 // The advice is brought into view at every alarm, even one that leaves the call as it was.
 pub var alarm_count = 0
 
@@ -42,9 +36,6 @@ pub var alarm_count = 0
 pub var check_pause: Pause? = none
 
 fn change_call(change: pure fn(edit Call)) {
-  // A slip that follows a question starts with nothing typed.
-  if @step is :ask(_) and @stray_typing.value { @stray_typing.set(false) }
-
   // A call is timed from its first answer, since the page may have been open all morning.
   now = Clock.now()
   @ticket.change(saved => {
@@ -85,10 +76,6 @@ pub fn cut_short() { change_call(call => call.cut_short()) }
 pub fn report_danger() {
   change_call(call => call.report_danger())
   @alarm_count += 1
-}
-
-pub fn note_typing() {
-  if @step is :conclude(_) { @stray_typing.set(true) }
 }
 
 pub fn fill_in(blank: Blank, text: Str) {
