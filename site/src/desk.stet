@@ -58,8 +58,8 @@ fn change_past_pause(given: Answer, change: pure fn(edit Call)) {
   @check_pause = Pause.after_answer(@step, now)
 }
 
-// A later click of a run answers nothing, but the pause still gives its reminder for a hasty one.
-pub fn drop_repeat(given: Answer) {
+// Brings up the pause's reminder if it would refuse this answer, but gives no answer either way.
+pub fn remind_if_hasty(given: Answer) {
   if edit @check_pause is some(paused) { _ = paused.admit(given, Clock.monotonic()) }
 }
 

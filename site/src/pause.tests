@@ -92,6 +92,12 @@ test "a double click that begins at the check answers just the check" {
   expect tab.has_text(css("main"), said)
 }
 
+test "the second click on a skip gets the reminder too" {
+  tab = open_call("n")
+  tab.double_click("Skip the meter")
+  expect shows_check(tab) and tab.is_visible(read_check_first)
+}
+
 test "the second click on No gets the reminder, which moves no button" {
   set_time_limit(120s)
   (width, height) = each((390, 760), (1280, 720))

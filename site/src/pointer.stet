@@ -9,7 +9,8 @@ const run_reach = 24.0
 
 var latest: (MonotonicTime, MouseEvent)? = none
 
-// Whether the latest click or tap came after the first of its run.
+// Whether the latest click or tap came after the first of its run. No control has to test this to
+// be safe from one. The question's card reads it only to bring up a reminder.
 pub var is_repeat = false
 
 // These listeners capture, so they hear of a click before its control does.

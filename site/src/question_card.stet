@@ -70,25 +70,29 @@ fn words_before_question(call: Call) -> Text {
 }
 
 view AnswerButton(choice: Observation) {
-  <button
+  <RemindingButton
+    gives={choice.answer}
     class="answer-{choice.answer.name}"
     on.click={desk.answer(choice.answer)}
-    on.pointerup={if pointer.is_repeat { desk.drop_repeat(choice.answer) }}
   >
     <b>{choice.answer.label}</b>
     <small>{effect_of(choice)}</small>
     <span class="corner"><KeyHint shortcut={:answer(choice.answer)}/></span>
-  </button>
+  </RemindingButton>
 }
 
 view SkipButton(place: Place) {
-  <button
-    class="ghost small"
-    on.click={desk.skip_place()}
-    on.pointerup={if pointer.is_repeat { desk.drop_repeat(:cant_tell) }}
-  >
+  <RemindingButton gives={:cant_tell} class="ghost small" on.click={desk.skip_place()}>
     if place == :meter { "Skip the meter" } else { "Skip the garage" }
     <KeyHint shortcut={:skip_place}/>
+  </RemindingButton>
+}
+
+// A later click of a run never reaches the pause at the garage's check, since pointer.stet drops
+// it. It's hasty all the same, so its release brings up the pause's reminder.
+view RemindingButton(gives: Answer, children: view(), ...button) {
+  <button on.pointerup={if pointer.is_repeat { desk.remind_if_hasty(gives) }} ...>
+    children()
   </button>
 }
 
