@@ -7,22 +7,22 @@ import ./paperwork { Blank, Paperwork }
 import ./pause { Pause }
 import ./questions { Answer, Question }
 
-data Ticket { call: Call, papers: Paperwork }
-Ticket is Json
+data SavedCall { call: Call, papers: Paperwork }
+SavedCall is Json
 
-fn Ticket.blank(is_double_checking: Bool = false) -> Ticket {
-  Ticket {
+fn SavedCall.blank(is_double_checking: Bool = false) -> SavedCall {
+  SavedCall {
     call: Call(is_double_checking: is_double_checking),
     papers: Paperwork { began_at: Moment.from_ms(0) },
   }
 }
 
 // The call outlasts a reload, but a caller's name and address go when the tab is closed.
-live ticket = storage.slot("call", Ticket.blank(), area: :tab, shows_notice: false)
+live slot = storage.slot("call", SavedCall.blank(), area: :tab, shows_notice: false)
 
-pub live current = @ticket.value.call
-pub live papers = @ticket.value.papers
-pub live has_save_failed = @ticket.has_failed
+pub live current = @slot.value.call
+pub live papers = @slot.value.papers
+pub live has_save_failed = @slot.has_failed
 pub live step = @current.step()
 pub live is_second_look = @current.is_second_look()
 pub live possible = remaining(@current.observations)
@@ -38,9 +38,9 @@ pub var check_pause: Pause? = none
 fn change_call(change: pure fn(edit Call)) {
   // A call is timed from its first answer, since the page may have been open all morning.
   now = Clock.now()
-  @ticket.change(saved => {
-    if saved.call.is_blank() { saved.papers.began_at = now }
-    change(edit saved.call)
+  @slot.change(it => {
+    if it.call.is_blank() { it.papers.began_at = now }
+    change(edit it.call)
   })
 
   if @step != :ask(:garage_check) { @check_pause = none }
@@ -78,11 +78,9 @@ pub fn report_danger() {
   @alarm_count += 1
 }
 
-pub fn fill_in(blank: Blank, text: Str) {
-  @ticket.change(saved => saved.papers.entries[blank] = text)
-}
+pub fn fill_in(blank: Blank, text: Str) { @slot.change(it => it.papers.entries[blank] = text) }
 
 pub fn clear() {
-  @ticket.set(Ticket.blank(is_double_checking: @current.is_double_checking))
+  @slot.set(SavedCall.blank(is_double_checking: @current.is_double_checking))
   @check_pause = none
 }

@@ -5,21 +5,21 @@ import unicode
 import ./desk
 
 // Like the slip, this outlasts a reload.
-live saved = storage.slot("stray_typing", false, area: :tab, shows_notice: false)
+live slot = storage.slot("stray_typing", false, area: :tab, shows_notice: false)
 
 live shows_slip = desk.step is :conclude(_)
 
 // Whether a letter or digit has been typed outside the blanks of the slip that's showing.
-pub live has_happened = @saved.value
+pub live has_happened = @slot.value
 
 task forget_once_slip_is_left {
   run while @has_happened and not @shows_slip
 
-  @saved.set(false)
+  @slot.set(false)
 }
 
 pub fn watch(event: KeyEvent) {
-  if @shows_slip and not event.in_text_field and types_letter_or_digit(event) { @saved.set(true) }
+  if @shows_slip and not event.in_text_field and types_letter_or_digit(event) { @slot.set(true) }
 }
 
 fn types_letter_or_digit(event: KeyEvent) -> Bool {
