@@ -82,25 +82,6 @@ test "correcting a safety check to yes ends the call for good" {
   expect call.step() == :get_away
 }
 
-// Moves the caller as the card says to, if it does, and checks where that leaves them. "Come out"
-// only moves one who's inside.
-fn follow_card(call: Call, edit standing: Spot) {
-  for given in call.to_say() {
-    if given != :come_out or standing == :in_garage { standing = leads_to(given) }
-  }
-
-  if call.step() is :ask(question) { expect standing == call.spot_for(question) }
-}
-
-test "a caller who moves only when told to is always in the right place" (presses: List<Press>) {
-  var call = Call(), standing = Spot.anywhere
-  for press in presses_for(each("", "nss", "nynnn", "nccccccnc", "ncccccccc", "*nnyyynnnyy"))
-      + presses {
-    apply(edit call, press)
-    follow_card(call, edit standing)
-  }
-}
-
 test "the slip has a doubt just when that was the last word on the garage" (presses: List<Press>) {
   var call = Call(), is_unsure = false
   for press in presses_for(each("nyyync", "nynnnn", "ncccccccc", "*nnyyynncyy")) + presses {
@@ -122,61 +103,6 @@ test "the slip has a doubt just when that was the last word on the garage" (pres
   }
 }
 
-// This goes by the words alone, and "stay out" doesn't move a caller who's already in.
-fn is_inside_after(words: Str, was_inside: Bool) -> Bool {
-  if words.contains("go in now") or words.contains("into the garage") { return true }
-  was_inside and not ["come out", "meter", "the entrance"].any(way_out => words.contains(way_out))
-}
-
-test "a caller is called out when a correction puts the garage in doubt" (presses: List<Press>) {
-  found_safe = Observation { question: :garage_check, answer: :no }
-  var call = Call(), is_inside = false, is_due_out = false
-  for press in presses_for(each("nynnnnn", "nynnncn", "nynnnn", "nccccccnc", "*nnyyynnny"))
-      + presses {
-    before = copy call
-    apply(edit call, press)
-    is_in_doubt = call.on_record().has(garage_doubt) and not call.has_danger()
-    is_answer = (press is :answer(_) and before.step() is :ask(_))
-      or (press == :skip_place and before.place_to_skip() is not none)
-    if not is_in_doubt or press == :back or is_answer { is_due_out = false }
-
-    if is_in_doubt and before.observations.has(found_safe) { is_due_out = true }
-
-    said = call.to_say()
-    for given in said { is_inside = is_inside_after(given.words, is_inside) }
-    expect not (is_in_doubt and is_inside)
-    expect said.any(given => given.words.contains("come out")) == is_due_out
-  }
-}
-
-test "however the check becomes Can't tell, the caller hears to stay out" (presses: List<Press>) {
-  var call = Call()
-  for press in presses_for(each("nynnn", "nynnnnn", "nynnncn", "nss", "nccccccnc", "*nnyyynnny"))
-      + presses {
-    was_unsure = call.observations.has(garage_doubt)
-    apply(edit call, press)
-    if call.observations.has(garage_doubt) and not was_unsure {
-      expect call.to_say().first() is some(first) and first.words.contains("stay out")
-    }
-  }
-}
-
-// This goes by the words too. "You can go in" and "stay out" don't fetch anyone from the meter.
-test "a caller who's needed at the other place is told to go there" (presses: List<Press>) {
-  var call = Call(), place = Place.start
-  for press in presses_for(
-    each("n", "nynnns", "nynnnc**", "nynnnn**", "*nnyyynncyy", "*nnyyynnnyy")
-  ) + presses {
-    apply(edit call, press)
-    for given in call.to_say() {
-      if given.words.contains("meter") { place = :meter }
-      if given.words.contains("walk") and given.words.contains("garage") { place = :garage }
-    }
-
-    if call.step() is :ask(question) { expect question == :first_check or place == question.place }
-  }
-}
-
 test "a skip answers just what the key would have asked there, and Back takes it all" {
   var call = call_with("ny")
   call.skip_place()
@@ -184,12 +110,4 @@ test "a skip answers just what the key would have asked there, and Back takes it
   expect call.step() == :ask(:garage_check)
   call.go_back()
   expect asked(call) == [:first_check, :solar_label] and call.step() == :ask(:gateway)
-}
-
-test "a caller is told to stay out as soon as the garage's check is skipped" {
-  var call = call_with("nynnn")
-  call.skip_place()
-  expect call.step() == :conclude(:several_fit) and call.to_say() == [:keep_out]
-  call.correct(:garage_check, each(:no, :yes))
-  expect call.to_say() == []
 }

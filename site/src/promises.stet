@@ -1,5 +1,5 @@
 // What the rules add up to, for a caller and the van. Nothing here runs, and all of it is proved.
-import ./call { Call, garage_doubt, same_answers_same_step }
+import ./call { Call, garage_doubt, is_one_answer_later, nobody_walks_back, same_answers_same_step }
 import ./evidence {
   Observation, are_true_of, could_double_check, could_narrow, fits, fits_or_is_close, is_close,
   is_ruled_out_twice, is_true_of, is_useful_among, verdict,
@@ -9,39 +9,6 @@ import ./signs { separates }
 import ./slip { Slip }
 import ./slip_wording { doubt_note, keep_away_note, notes_for_van, stays_live_note }
 import ./systems { System }
-
-// This is what `Call.answer` claims to do, except at a second look.
-spec fn is_one_answer_later(before: Call, after: Call, answer: Answer) -> Bool {
-  before.step() is :ask(question)
-    and after.observations == before.observations + [Observation { question, answer }]
-    and after.is_double_checking == before.is_double_checking
-}
-
-// No answer in the garage sends the caller back out to the meter, unless Double-check is on and
-// the answer leaves no type.
-pub proof fn nobody_walks_back(before: Call, after: Call, answer: Answer) {
-  require is_one_answer_later(before, after, answer)
-  require not after.is_double_checking or after.has_a_fit()
-  claim if before.step() is :ask(asked) and asked.place == :garage and after.step() is :ask(next) {
-    next.place == :garage
-  }
-
-  // An answer only ever takes types away, so it can't make a sign worth asking about.
-  spec earlier = before.observations
-  spec later = after.observations
-  prove every system: System { fits(system, earlier) or not fits(system, later) }
-  prove every system: System {
-    fits_or_is_close(system, earlier) or not fits_or_is_close(system, later)
-  }
-
-  prove every sign: Question { could_narrow(sign, earlier) or not could_narrow(sign, later) }
-  prove every sign: Question {
-    could_double_check(sign, earlier) or not could_double_check(sign, later)
-  }
-
-  prove every sign: Question { before.wants_sign(sign) or not after.wants_sign(sign) }
-  prove not after.is_second_look()
-}
 
 // With Double-check off, no answer rules out every type. Only a correction can.
 pub proof fn no_answer_is_a_dead_end(before: Call, after: Call, answer: Answer) {
