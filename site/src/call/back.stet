@@ -1,19 +1,27 @@
-// Going back, and the order in which that undoes things.
+// Going back. An early end is undone first, and then the answers, from the latest to the earliest.
 part of call
 
-// The position of the latest answer among the second looks, if it was one.
-fn Call.latest_look(self) -> Int? {
-  @second_looks.find_last_where(look => look.answer_count == @observations.size)
-}
+// How the latest answer was given, which says how much Back takes with it.
+type LatestAnswer =
+  | none_yet
+  | plain
+  | second_look(at: Int)  // Its position among the second looks.
+  | skip(from: Int)       // The position of the skip's first observation.
 
-// The skip that gave the latest answer, if one did.
-fn Call.latest_skip(self) -> Skip? {
-  last = try @skips.last()
-  if last.to == @observations.size and @latest_look() is none { last } else { none }
+// A second look adds no observation, so one that was taken at the present count came after them
+// all. Failing that, the latest answer is the last observation, which a skip may have added.
+fn Call.latest_answer(self) -> LatestAnswer {
+  count = @observations.size
+  if @second_looks.find_last_where(look => look.answer_count == count) is some(at) {
+    return :second_look(at)
+  }
+
+  if @skips.last() is some(run) and run.to == count { return :skip(run.from) }
+  if count == 0 { :none_yet } else { :plain }
 }
 
 fn Call.last_answered(self) -> Question? {
-  if @latest_look() is some(at) { return @second_looks[at].first.question }
+  if @latest_answer() is :second_look(at) { return @second_looks[at].first.question }
   @observations.last()?.question
 }
 
@@ -30,11 +38,11 @@ pub fn Call.go_back(edit self) {
   claim @is_double_checking == old @is_double_checking
   claim if old @has_danger() or old @is_cut_short or old @observations.is_empty() {
     @observations == old @observations and @second_looks == old @second_looks
-  } else if (old self).latest_look() is some(at) {
+  } else if (old self).latest_answer() is :second_look(at) {
     @observations == with_replaced(old @observations, (old @second_looks)[at].first)
       and @second_looks == (old @second_looks)[..at] + (old @second_looks)[at + 1..]
-  } else if (old self).latest_skip() is some(latest) {
-    @observations == (old @observations)[..latest.from] and @second_looks == old @second_looks
+  } else if (old self).latest_answer() is :skip(from) {
+    @observations == (old @observations)[..from] and @second_looks == old @second_looks
   } else {
     @observations == (old @observations)[..old @observations.size - 1]
       and @second_looks == old @second_looks
@@ -47,25 +55,24 @@ pub fn Call.go_back(edit self) {
 
   if not @can_go_back() { return }
   spot_before = @spot()
+  listed_doubt = @observations.has(garage_doubt)
   @is_called_out = false
-  if @is_cut_short {
-    @is_cut_short = false
-  } else if @latest_look() is some(at) {
-    @observations = with_replaced(@observations, @second_looks.remove(at).first)
-  } else if @latest_skip() is some(latest) {
-    if @observations[latest.from..].has(garage_doubt) { @is_doubt_taken_back = true }
-    @observations.truncate(latest.from)
-    _ = @skips.pop()
-  } else {
-    taken_back = @observations.pop()
-    if taken_back == garage_doubt { @is_doubt_taken_back = true }
+  match @latest_answer() {
+    _ if @is_cut_short => @is_cut_short = false
+    :none_yet => {}
+    :plain => _ = @observations.pop()
+    :second_look(at) => @observations = with_replaced(@observations, @second_looks.remove(at).first)
+    :skip(from) => {
+      @observations.truncate(from)
+      _ = @skips.pop()
+    }
   }
 
-  // A mark goes with its row on the slip, so a doubt that outlasts its answer keeps one.
+  // A doubt about the garage outlasts its answer. It keeps its row on the slip, and so any mark.
+  if listed_doubt and not @observations.has(garage_doubt) { @is_doubt_taken_back = true }
   @skipped = @skipped.filter(
     question => @observations.has(Observation { question, answer: :cant_tell })
       or (question == :garage_check and @is_doubt_taken_back)
   )
-  if @spot() != spot_before { @is_rerouted = true }
-  @note_directions()
+  @replan(spot_before)
 }

@@ -162,12 +162,12 @@ pub fn Call.set_double_checking(edit self, is_on: Bool) {
   @replan(spot_before)
 }
 
-// Follows a change to what has to be asked, other than by an answer or a step back.
+// Follows a change to what has to be asked, other than by an answer.
 fn Call.replan(edit self, spot_before: Spot) {
   if @spot() != spot_before { @is_rerouted = true }
 
   // The change may have settled a call that was cut short, which leaves nothing to resume.
-  if @next_question() is none { @is_cut_short = false }
+  if @is_cut_short and @next_question() is none { @is_cut_short = false }
   @note_directions()
 }
 

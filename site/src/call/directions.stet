@@ -28,8 +28,8 @@ fn Call.is_inside(self) -> Bool {
 
 // Skipping the garage's check leaves no card to say "stay out", so that's said above the slip.
 fn Call.is_kept_out(self) -> Bool {
-  @latest_skip() is some(latest)
-    and @observations[latest.from..].has(garage_doubt)
+  @latest_answer() is :skip(from)
+    and @observations[from..].has(garage_doubt)
     and @step() is :conclude(_)
     and not @is_called_out
 }

@@ -23,7 +23,7 @@ pub fn Call.skip_place(edit self) {
 
   // It begins with the question on the card, and goes on until the key is done with the place.
   claim if (old self).place_to_skip() is some(left) {
-    @latest_skip() == Skip { from: count, to: @observations.size }
+    @latest_answer() == :skip(count)
       and (old self).step() == :ask(@observations[count].question)
       and @place_to_skip() != left
   }
