@@ -1,6 +1,7 @@
 // Everything that the dispatcher asks, in the words that she reads aloud. The caller is only ever
 // asked to walk, look and listen. questions.tests keeps every sentence here to words that are known
 // to be safe, and script.tests has the copy that was checked by hand.
+import json { Json }
 
 // The places come in the order in which the caller gets to them.
 pub table Place | label: Str {
@@ -10,17 +11,23 @@ pub table Place | label: Str {
 }
 
 // What's said before a question or the slip, when the caller has to move or take care.
-pub table Directions | words: Str {
-  welcome            | "You'll only need your eyes, and it's fine to say that you can't tell."
-  to_meter           | "Please walk out to your electric meter, and tell me when you're there."
-  back_to_meter      | "That changes things. Could you go back to the meter for a moment?"
-  to_garage          | "That's all at the meter. Please walk to the garage, and stop at the entrance."
-  step_in            | "You can go in now. Stand a few steps back from the equipment."
-  back_in            | "Please walk back into the garage, and stand a few steps from the equipment."
-  stay_out           | "To be safe, stay out of the garage. Just tell me what you can see from there."
-  back_but_stay_out  | "Please walk back, but stay out of the garage. Just look from the entrance."
-  come_out           | "To be safe, please come out of the garage now, and stay out."
-  keep_out           | "To be safe, stay out of the garage."
+pub table Directions  | words: Str {
+  welcome             | "You'll only need your eyes, and it's fine to say that you can't tell."
+  to_meter            | "Please walk out to your electric meter, and tell me when you're there."
+  back_to_meter       | "That changes things. Could you go back to the meter for a moment?"
+  to_garage           | "That's all at the meter. Please walk to the garage, and stop at the entrance."
+  step_in             | "You can go in now. Stand a few steps back from the equipment."
+  back_in             | "Please walk back into the garage, and stand a few steps from the equipment."
+  stay_out_and_look   | "To be safe, stay out of the garage. Just tell me what you can see from there."
+  back_but_stay_out   | "Please walk back, but stay out of the garage. Just look from the entrance."
+  come_out            | "To be safe, please come out of the garage now, and stay out."
+  stay_out_after_skip | "To be safe, stay out of the garage."
+}
+
+// A saved call has the latest directions, under the names that they had when they were first saved.
+Directions is Json {
+  stay_out_and_look as "stay_out"
+  stay_out_after_skip as "keep_out"
 }
 
 // What's said after any directions, when a sign is asked about again.
@@ -30,11 +37,11 @@ pub const second_look_words = "I'd like to check one answer again."
 pub type Spot = anywhere | by_meter | at_entrance | in_garage
 
 pub table leads_to(directions: Directions) -> Spot {
-  :welcome                                      => :anywhere
-  :to_meter or :back_to_meter                   => :by_meter
-  :to_garage or :stay_out or :back_but_stay_out => :at_entrance
-  :come_out or :keep_out                        => :at_entrance
-  :step_in or :back_in                          => :in_garage
+  :welcome                          => :anywhere
+  :to_meter or :back_to_meter       => :by_meter
+  :to_garage or :stay_out_and_look or :back_but_stay_out => :at_entrance
+  :come_out or :stay_out_after_skip => :at_entrance
+  :step_in or :back_in              => :in_garage
 }
 
 pub table Answer | label: Str {

@@ -52,16 +52,16 @@ const reviewed_questions = """
 
 // sentences.tests has the words of these, since other tests expect them too.
 table reviewed_words(directions: Directions) -> Str {
-  :welcome           => sentences.welcome
-  :to_meter          => sentences.to_meter
-  :back_to_meter     => sentences.back_to_meter
-  :to_garage         => sentences.to_garage
-  :step_in           => sentences.step_in
-  :back_in           => sentences.back_in
-  :stay_out          => sentences.stay_out_and_look
-  :back_but_stay_out => sentences.back_but_stay_out
-  :come_out          => sentences.come_out
-  :keep_out          => sentences.stay_out_after_skip
+  :welcome             => sentences.welcome
+  :to_meter            => sentences.to_meter
+  :back_to_meter       => sentences.back_to_meter
+  :to_garage           => sentences.to_garage
+  :step_in             => sentences.step_in
+  :back_in             => sentences.back_in
+  :stay_out_and_look   => sentences.stay_out_and_look
+  :back_but_stay_out   => sentences.back_but_stay_out
+  :come_out            => sentences.come_out
+  :stay_out_after_skip => sentences.stay_out_after_skip
 }
 
 test "every question and hint is worded as it was when it was reviewed" {

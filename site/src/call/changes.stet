@@ -60,7 +60,7 @@ pub fn Call.answer(edit self, answer: Answer) {
 
   // Doubt at the garage's entrance is met at once, so the call can't run out before it's said.
   claim if answer == :cant_tell and (old self).step() == :ask(:garage_check) {
-    @directions() == :stay_out
+    @directions() == :stay_out_and_look
   }
 
   claim if (old self).step() is :ask(_) {

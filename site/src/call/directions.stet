@@ -37,15 +37,18 @@ fn Call.is_kept_out(self) -> Bool {
 // All that the caller has to be told now, whether a question or the slip is showing.
 pub fn Call.to_say(self) -> List<Directions> {
   claim result.has(:come_out) == (@is_called_out and not @has_danger())
-  claim if result.has(:come_out) { result.first() == :come_out and not result.has(:stay_out) }
-  claim result.has(:keep_out) == @is_kept_out()
+  claim if result.has(:come_out) {
+    result.first() == :come_out and not result.has(:stay_out_and_look)
+  }
+
+  claim result.has(:stay_out_after_skip) == @is_kept_out()
   claim every given: Directions {
-    given is :come_out | :keep_out or result.has(given) == (@directions() == given)
+    given is :come_out | :stay_out_after_skip or result.has(given) == (@directions() == given)
   }
 
   var said = List<Directions>()
   if @is_called_out and not @has_danger() { said.push(:come_out) }
-  if @is_kept_out() { said.push(:keep_out) }
+  if @is_kept_out() { said.push(:stay_out_after_skip) }
   if @directions() is some(given) and given != :come_out { said.push(given) }
   said
 }
@@ -54,7 +57,7 @@ pub fn Call.to_say(self) -> List<Directions> {
 fn Call.directions(self) -> Directions? {
   // A caller who can't tell whether the garage is safe is asked to stay out before each question
   // there, and nobody else is.
-  claim (result is some(:stay_out | :back_but_stay_out | :come_out))
+  claim (result is some(:stay_out_and_look | :back_but_stay_out | :come_out))
     == (@is_asking_at(:garage) and @has_said(:garage_check, :cant_tell))
 
   claim if result == :come_out { @is_called_out }
@@ -98,7 +101,11 @@ fn Call.directions(self) -> Directions? {
     (_, :garage)
       if @is_rerouted and (@last_directions == :back_to_meter or @last_directions == way_back) =>
         way_back
-    (_, :garage) if is_garage_in_doubt => if @is_called_out { :come_out } else { :stay_out }
+    (_, :garage) if is_garage_in_doubt => if @is_called_out {
+      :come_out
+    } else {
+      :stay_out_and_look
+    }
     (_, :garage) if last == :garage_check or @is_rerouted => :step_in
     else => none
   }

@@ -296,7 +296,7 @@ test "a caller who's needed at the other place is told to go there" (presses: Li
 test "a caller is told to stay out as soon as the garage's check is skipped" {
   var call = call_with("nynnn")
   call.skip_place()
-  expect call.step() == :conclude(:several_fit) and call.to_say() == [:keep_out]
+  expect call.step() == :conclude(:several_fit) and call.to_say() == [:stay_out_after_skip]
   call.correct(:garage_check, each(:no, :yes))
   expect call.to_say() == []
 }

@@ -43,7 +43,8 @@ pub fn Call.skip_place(edit self) {
   // Skipping the garage's check is a doubt like any other, and is met at once.
   claim @has_doubt() == (old @has_doubt() or (old self).step() == :ask(:garage_check))
   claim if (old self).step() == :ask(:garage_check) {
-    @to_say().has(:keep_out) or @directions() is some(:stay_out | :back_but_stay_out)
+    @to_say().has(:stay_out_after_skip)
+      or @directions() is some(:stay_out_and_look | :back_but_stay_out)
   }
 
   claim if (old self).place_to_skip() is not none { not @is_called_out }
