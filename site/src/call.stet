@@ -5,7 +5,7 @@ import ./evidence {
   Observation, Verdict, could_double_check, could_narrow, fits, fits_or_is_close, is_close,
   is_useful_among, verdict, with_replaced,
 }
-import ./questions { Answer, Directions, Place, Question, Spot, leads_to }
+import ./questions { Answer, Directions, Place, Question }
 import ./systems { System }
 
 part call/next_step, call/directions, call/changes, call/skipping, call/back, call/lemmas

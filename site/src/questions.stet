@@ -33,17 +33,6 @@ Directions is Json {
 // What's said after any directions, when a sign is asked about again.
 pub const second_look_words = "I'd like to check one answer again."
 
-// Where a caller can stand. The garage has two spots, since nobody goes in until it's found safe.
-pub type Spot = anywhere | by_meter | at_entrance | in_garage
-
-pub table leads_to(directions: Directions) -> Spot {
-  :welcome                          => :anywhere
-  :to_meter or :back_to_meter       => :by_meter
-  :to_garage or :stay_out_and_look or :back_but_stay_out => :at_entrance
-  :come_out or :stay_out_after_skip => :at_entrance
-  :step_in or :back_in              => :in_garage
-}
-
 pub table Answer | label: Str {
   yes            | "Yes"
   no             | "No"

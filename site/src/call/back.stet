@@ -50,13 +50,13 @@ pub fn Call.go_back(edit self) {
 
   claim every marked in @skipped { (old @skipped).has(marked) }
   claim if old @can_go_back() {
-    not @is_called_out and @last_directions == (@directions() else old @last_directions)
+    not @is_called_out and @has_followed_card(old @last_directions)
   }
 
   if not @can_go_back() { return }
-  spot_before = @spot()
+  wanted_before = @wanted_spot()
   listed_doubt = @observations.has(garage_doubt)
-  @is_called_out = false
+  @end_call_out()
   match @latest_answer() {
     _ if @is_cut_short => @is_cut_short = false
     :none_yet => {}
@@ -74,5 +74,5 @@ pub fn Call.go_back(edit self) {
     question => @observations.has(Observation { question, answer: :cant_tell })
       or (question == :garage_check and @is_doubt_taken_back)
   )
-  @replan(spot_before)
+  @replan(wanted_before)
 }

@@ -64,7 +64,7 @@ pub fn Call.answer(edit self, answer: Answer) {
   }
 
   claim if (old self).step() is :ask(_) {
-    not @is_called_out and @last_directions == (@directions() else old @last_directions)
+    not @is_called_out and @has_followed_card(old @last_directions)
   }
 
   :ask(question) = @step() else return
@@ -75,10 +75,8 @@ pub fn Call.answer(edit self, answer: Answer) {
 
   @observations = answered
   @skipped.retain(marked => marked != question)
-  @is_rerouted = false
   if question == :garage_check { @is_doubt_taken_back = false }
-  @is_called_out = false
-  @note_directions()
+  @direct_after_answer()
 
   prove @last_answered() == question
   prove question != :garage_check or answer == :yes or @is_asking_at(:garage) by {
@@ -121,10 +119,10 @@ pub fn Call.correct(edit self, question: Question, answer: Answer) {
   claim if is_new_doubt { @to_say().first() == :come_out }
   claim is_new_doubt or @is_called_out == (old @is_called_out and @has_doubt())
   claim if old @has_answered(question) and not old @has_danger() {
-    if is_new_doubt and old @is_inside() {
-      not @is_inside()
+    if is_new_doubt and old @was_led_inside() {
+      not @was_led_inside()
     } else {
-      @last_directions == (@directions() else old @last_directions)
+      @has_followed_card(old @last_directions)
     }
   }
 
@@ -133,16 +131,14 @@ pub fn Call.correct(edit self, question: Question, answer: Answer) {
 
   if @has_danger() { return }
   position = @observations.find_where(seen => seen.question == question) else return
-  spot_before = @spot()
-  if question == :garage_check and answer != @observations[position].answer {
-    // "Come out" doesn't fetch a caller from the meter, so it only moves one who's inside.
-    if answer == :cant_tell and @is_inside() { @last_directions = :come_out }
-    @is_called_out = answer == :cant_tell
-  }
-
+  wanted_before = @wanted_spot()
+  was_inside = @was_led_inside()
+  changes_check = question == :garage_check and answer != @observations[position].answer
+  if changes_check { @end_call_out() }
   @observations[position].answer = answer
   if answer != :cant_tell { @skipped.retain(marked => marked != question) }
-  @replan(spot_before)
+  if changes_check and answer == :cant_tell { @call_out(was_inside) }
+  @replan(wanted_before)
 
   prove if is_new_doubt { @directions() is not some(:step_in | :back_in) }
 }
@@ -153,22 +149,20 @@ pub fn Call.set_double_checking(edit self, is_on: Bool) {
   claim @observations == old @observations and @second_looks == old @second_looks
   claim @has_danger() == old @has_danger()
   claim @has_doubt() == old @has_doubt() and @is_called_out == old @is_called_out
-  claim @last_directions == (@directions() else old @last_directions)
+  claim @has_followed_card(old @last_directions)
   claim if old @is_cut_short { @step() is not :ask(_) } else { not @is_cut_short }
 
   if @has_danger() { return }
-  spot_before = @spot()
+  wanted_before = @wanted_spot()
   @is_double_checking = is_on
-  @replan(spot_before)
+  @replan(wanted_before)
 }
 
 // Follows a change to what has to be asked, other than by an answer.
-fn Call.replan(edit self, spot_before: Spot) {
-  if @spot() != spot_before { @is_rerouted = true }
-
+fn Call.replan(edit self, wanted_before: Spot) {
   // The change may have settled a call that was cut short, which leaves nothing to resume.
   if @is_cut_short and @next_question() is none { @is_cut_short = false }
-  @note_directions()
+  @direct_after_change(wanted_before)
 }
 
 pub fn Call.cut_short(edit self) {

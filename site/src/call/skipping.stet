@@ -105,5 +105,7 @@ pub fn Call.skip_place(edit self) {
   prove if (old self).step() == :ask(:garage_check) { @observations[from..][0] == garage_doubt }
   prove if (old self).step() == :ask(:garage_check) { @observations[from..].has(garage_doubt) }
   prove if (old self).step() == :ask(:garage_check) { @has_said(:garage_check, :cant_tell) }
-  prove if (old self).step() == :ask(:garage_check) { @is_kept_out() or @is_asking_at(:garage) }
+  prove if (old self).step() == :ask(:garage_check) {
+    @ended_by_skipping_check() or @is_asking_at(:garage)
+  }
 }
