@@ -70,3 +70,87 @@ pub proof fn nobody_walks_back(before: Call, after: Call, answer: Answer) {
   prove every sign: Question { before.wants_sign(sign) or not after.wants_sign(sign) }
   prove not after.is_second_look()
 }
+
+// What stays true while a place is being skipped, from `start` until its answers are marked.
+spec fn is_skipping(start: Call, now: Call, place: Place) -> Bool {
+  has_only_added_cant_tell(start, now, place)
+    and has_learned_nothing(start, now)
+    and has_kept_the_rest(start, now)
+    and if place == :garage and now.step() is :ask(next) { next.place == :garage }
+}
+
+spec fn has_only_added_cant_tell(start: Call, now: Call, place: Place) -> Bool {
+  from = start.observations.size
+  seen = now.observations
+  if seen.size <= from { return identical(now, start) }
+  seen[..from] == start.observations
+    and start.step() == :ask(seen[from].question)
+    and not now.is_called_out
+    and every at in from..seen.size {
+      seen[at].answer == :cant_tell and seen[at].question.place == place
+    }
+}
+
+spec fn has_learned_nothing(start: Call, now: Call) -> Bool {
+  every system: System {
+    fits(system, now.observations) == fits(system, start.observations)
+      and is_close(system, now.observations) == is_close(system, start.observations)
+  }
+}
+
+spec fn has_kept_the_rest(start: Call, now: Call) -> Bool {
+  has_skipped_check =
+    now.observations.size > start.observations.size and start.step() == :ask(:garage_check)
+  now.skips == start.skips
+    and now.second_looks == start.second_looks
+    and now.is_double_checking == start.is_double_checking
+    and not (now.is_cut_short or now.has_danger())
+    and now.has_doubt() == (start.has_doubt() or has_skipped_check)
+    and every marked: Question {
+      now.skipped.has(marked) == start.skipped.has(marked)
+        or (now.has_answered(marked) and not start.has_answered(marked))
+    }
+}
+
+// A first "Can't tell" teaches nothing, so it sends nobody out of the garage. `Call.answer` has a
+// claim of its own for the garage's check.
+proof fn cant_tell_teaches_nothing(before: Call, after: Call) {
+  spec is_at_sign = before.is_asking_at(:garage) and before.step() != :ask(:garage_check)
+
+  require is_one_answer_later(before, after, :cant_tell) and not before.is_second_look()
+
+  claim has_learned_nothing(before, after)
+  claim if is_at_sign and after.step() is :ask(next) { next.place == :garage }
+
+  if is_at_sign { nobody_walks_back(before, after, :cant_tell) }
+}
+
+// Recording a skip marks just its own answers. If the garage's check was among them, the caller is
+// told to stay out, on a card or above the slip.
+proof fn skip_is_complete(start: Call, answered: Call, after: Call, place: Place) {
+  spec from = start.observations.size
+
+  require is_skipping(start, answered, place) and answered.observations.size > from
+  require after.observations == answered.observations
+    and after.second_looks == answered.second_looks
+  require after.is_double_checking == answered.is_double_checking
+  require not after.is_cut_short and not after.has_danger()
+  require after.latest_answer() == :skip(from)
+
+  claim after.step() == answered.step()
+  claim every marked: Question {
+    after.observations[from..].map(seen => seen.question).has(marked)
+      == (after.has_answered(marked) and not start.has_answered(marked))
+  }
+
+  claim if start.step() == :ask(:garage_check) {
+    after.has_said(:garage_check, :cant_tell)
+      and (after.ended_by_skipping_check() or after.is_asking_at(:garage))
+  }
+
+  same_answers_same_step(answered, after)
+  if start.step() == :ask(:garage_check) {
+    prove after.observations[from..][0] == garage_doubt
+    prove after.observations[from..].has(garage_doubt)
+  }
+}

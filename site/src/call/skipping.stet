@@ -52,60 +52,16 @@ pub fn Call.skip_place(edit self) {
   place = @place_to_skip() else return
   from = @observations.size
   while @place_to_skip() == place {
-    invariant @observations.size >= from and @observations[..from] == old @observations
-    invariant every at in from..@observations.size {
-      @observations[at].answer == :cant_tell and @observations[at].question.place == place
-    }
-
-    invariant if @observations.size == from {
-      identical(self, old self)
-    } else {
-      (old self).step() == :ask(@observations[from].question) and not @is_called_out
-    }
-
-    invariant every system: System {
-      fits(system, @observations) == fits(system, old @observations)
-    }
-
-    invariant every system: System {
-      is_close(system, @observations) == is_close(system, old @observations)
-    }
-
-    invariant @skips == old @skips and @second_looks == old @second_looks
-    invariant @is_double_checking == old @is_double_checking
-      and not @is_cut_short
-      and not @has_danger()
-    invariant @has_doubt()
-      == (old @has_doubt()
-        or (@observations.size > from and (old self).step() == :ask(:garage_check)))
-    invariant every marked: Question {
-      @skipped.has(marked) == (old @skipped).has(marked)
-        or (@has_answered(marked) and not old @has_answered(marked))
-    }
-
-    invariant if place == :garage and @step() is :ask(next) { next.place == :garage }
+    invariant is_skipping(old self, self, place)
 
     spec before = self
     @answer(:cant_tell)
-    prove if place == :garage and @step() is :ask(next) { next.place == :garage } by {
-      if before.step() != :ask(:garage_check) { nobody_walks_back(before, self, :cant_tell) }
-    }
+    proof cant_tell_teaches_nothing(before, self)
   }
 
   spec answered = self
   @skips.push(Skip { from, to: @observations.size })
   @skipped += @observations[from..].map(seen => seen.question)
 
-  proof same_answers_same_step(answered, self)
-  prove every marked: Question {
-    @observations[from..].map(seen => seen.question).has(marked)
-      == (@has_answered(marked) and not old @has_answered(marked))
-  }
-
-  prove if (old self).step() == :ask(:garage_check) { @observations[from..][0] == garage_doubt }
-  prove if (old self).step() == :ask(:garage_check) { @observations[from..].has(garage_doubt) }
-  prove if (old self).step() == :ask(:garage_check) { @has_said(:garage_check, :cant_tell) }
-  prove if (old self).step() == :ask(:garage_check) {
-    @ended_by_skipping_check() or @is_asking_at(:garage)
-  }
+  proof skip_is_complete(old self, answered, self, place)
 }
