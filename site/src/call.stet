@@ -28,8 +28,8 @@ pub type Call {
   is_alarm_raised: Bool = false,
   // The dispatcher stopped while there were still questions to ask.
   pub readonly is_cut_short: Bool = false,
-  // Since the latest answer, a correction or a step back has changed where the caller has to be. So
-  // the answers no longer show where they are.
+  // Since the latest answer, a correction, the switch or a step back has changed where the caller
+  // has to be. So the answers no longer show where they are.
   is_rerouted: Bool = false,
   // A step back took away "Can't tell" at the garage's check, which hasn't been answered since.
   pub readonly is_doubt_taken_back: Bool = false,

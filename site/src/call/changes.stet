@@ -138,9 +138,16 @@ pub fn Call.correct(edit self, question: Question, answer: Answer) {
   @observations[position].answer = answer
   if answer != :cant_tell { @skipped.retain(marked => marked != question) }
   if changes_check and answer == :cant_tell { @call_out(was_inside) }
+  spec noted = @last_directions
   @replan(wanted_before)
 
+  // No direction leads back into a garage that's in doubt.
+  prove @has_followed_card(noted)
   prove if is_new_doubt { @directions() is not some(:step_in | :back_in) }
+  prove if is_new_doubt and was_inside { noted == :come_out }
+  prove if is_new_doubt and was_inside {
+    @last_directions is not (none | some(:step_in | :back_in))
+  }
 }
 
 // This works as a correction does, though it changes no answer.
@@ -160,6 +167,8 @@ pub fn Call.set_double_checking(edit self, is_on: Bool) {
 
 // Follows a change to what has to be asked, other than by an answer.
 fn Call.replan(edit self, wanted_before: Spot) {
+  claim @has_followed_card(old @last_directions)
+
   // The change may have settled a call that was cut short, which leaves nothing to resume.
   if @is_cut_short and @next_question() is none { @is_cut_short = false }
   @direct_after_change(wanted_before)

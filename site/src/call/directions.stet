@@ -12,7 +12,8 @@ type Spot = anywhere | by_meter | at_entrance | in_garage
 table leads_to(directions: Directions) -> Spot {
   :welcome                          => :anywhere
   :to_meter or :back_to_meter       => :by_meter
-  :to_garage or :stay_out_and_look or :back_but_stay_out => :at_entrance
+  :to_garage or :back_but_stay_out  => :at_entrance
+  :stay_out_and_look                => :at_entrance
   :come_out or :stay_out_after_skip => :at_entrance
   :step_in or :back_in              => :in_garage
 }
@@ -149,14 +150,16 @@ fn Call.is_coming_from_meter(self, last: Question, way_back: Directions) -> Bool
   }
 }
 
-// Whether the caller is taken to have followed the last words on the card. If the card needs no
-// directions, the earlier ones stand.
+// Whether the caller is taken to have followed the directions on the card, as they're read. If it
+// needs none, the earlier ones stand.
 spec fn Call.has_followed_card(self, earlier: Directions?) -> Bool {
-  @last_directions == if @directions() is none { earlier } else { @to_say().last() }
+  if @is_called_out and @directions() == :stay_out_and_look { return @last_directions == :come_out }
+  @last_directions == (@directions() else earlier)
 }
 
 fn Call.note_directions(edit self) {
   claim @directions() == old @directions()
+  claim @has_followed_card(old @last_directions)
 
   if @directions() is some(given) { @last_directions = @with_call_out(given).last() }
 }
