@@ -41,6 +41,7 @@ pub proof fn back_undoes_a_skip(call: Call, after: Call) {
   claim after.observations == call.observations
   claim after.step() == call.step()
 
+  // What the caller was told may differ, but that doesn't choose the question.
   same_answers_same_step(call, after)
 }
 
@@ -123,12 +124,6 @@ pub proof fn one_mistake_does_no_harm(call: Call, actual: System) {
     notes_for_van(slip).has(stays_live_note)
   }
 
-  count_same(
-    call.observations,
-    seen => not is_true_of(actual, seen),
-    seen => seen.rules_out(actual),
-  )
-
   // At most one answer rules out the caller's own type, so the slip still reckons with it.
   prove fits_or_is_close(actual, call.observations)
   the_van_is_warned(call)
@@ -195,6 +190,7 @@ proof fn rival_is_not_close(observations: [Observation], actual: System, rival: 
     is_useful_among(:fitting_or_close, sign, observations) or not separates(sign, actual, rival)
   }
 
+  // So each has been asked, and its answer ruled out the rival. That makes two, which is too many.
   prove every sign: Question {
     observations.any(seen => seen.question == sign and seen.rules_out(rival))
       or not separates(sign, actual, rival)

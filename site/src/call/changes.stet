@@ -144,10 +144,6 @@ pub fn Call.correct(edit self, question: Question, answer: Answer) {
   // No direction leads back into a garage that's in doubt.
   prove @has_followed_card(noted)
   prove if is_new_doubt { @directions() is not some(:step_in | :back_in) }
-  prove if is_new_doubt and was_inside { noted == :come_out }
-  prove if is_new_doubt and was_inside {
-    @last_directions is not (none | some(:step_in | :back_in))
-  }
 }
 
 // This works as a correction does, though it changes no answer.

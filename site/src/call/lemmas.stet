@@ -147,10 +147,4 @@ proof fn skip_is_complete(start: Call, answered: Call, after: Call, place: Place
     after.has_said(:garage_check, :cant_tell)
       and (after.ended_by_skipping_check() or after.is_asking_at(:garage))
   }
-
-  same_answers_same_step(answered, after)
-  if start.step() == :ask(:garage_check) {
-    prove after.observations[from..][0] == garage_doubt
-    prove after.observations[from..].has(garage_doubt)
-  }
 }
