@@ -1,8 +1,28 @@
 import test_tabs { css }
-import ./helpers { click_and_wait, give, open_call, question_on }
-import ./sentences { get_away }
+import ./helpers { click_and_wait, column, finding_on, give, notes_on, open_call, question_on }
+import ./sentences { get_away, hybrid_kit, rests_on_box_and_light, stays_live }
 
 with test_tabs
+
+test "the call in README.md runs as it's shown there" {
+  tab = open_call("")
+  for (asked_about, pressed, left) in [
+    ("smoke, hissing or swelling from the battery", "n", 9),
+    ("SOLAR", "y", 6),
+    ("GATEWAY", "n", 4),
+    ("STAYS LIVE", "n", 4),
+    ("marked BATTERY", "n", 2),
+    ("smoke, hissing or swelling in the garage", "n", 2),
+    ("BACKUP", "n", 1),
+  ] {
+    expect question_on(tab).contains(asked_about)
+    give(tab, pressed, by: :keys)
+    expect tab.texts(css(".possibilities [role=status]")) == ["{left} of 9"]
+  }
+
+  expect finding_on(tab) == ["Type A1: Hybrid Saver", "Identified"] and column(tab, 1).size == 7
+  expect notes_on(tab) == [stays_live, hybrid_kit, rests_on_box_and_light]
+}
 
 test "the alarm ends the questions at any point, even after the last" {
   tab = open_call("c".repeat(each(0..=14)))
