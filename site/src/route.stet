@@ -3,8 +3,7 @@ import icons { Icon }
 import ./desk
 import ./questions { Place }
 
-// A place is done once it has any answer, even a skip's. It's unasked if the call ended without
-// one.
+// A place is done once it has an answer, even a skip's, and unasked if the call ended with none.
 type Progress = ahead | here | done | unasked
 
 live place_now: Place? = if desk.step is :ask(question) { question.place } else { none }

@@ -171,14 +171,14 @@ fn Call.direct_after_answer(edit self) {
   @note_directions()
 }
 
-// Any other change may leave the caller wanted somewhere else.
+// A correction, the switch or Back may leave the caller wanted somewhere else.
 fn Call.direct_after_change(edit self, wanted_before: Spot) {
   if @wanted_spot() != wanted_before { @is_rerouted = true }
   @note_directions()
 }
 
-// The words are read wherever the caller is, but they don't fetch one from the meter. So they only
-// move one who's inside.
+// "Come out" is read wherever the caller is, but it doesn't fetch one from the meter. So it only
+// moves one who's inside.
 fn Call.call_out(edit self, is_inside: Bool) {
   proved require @observations.has(garage_doubt)
 
